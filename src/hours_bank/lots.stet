@@ -1,0 +1,127 @@
+// Minutes that expire a fixed number of weeks after they arose. Banked hours are kept this way
+// until they're paid, and so are the employer's shortfalls until they're forgiven.
+
+// One week's minutes, and the week at whose end they expire.
+data Lot { minutes: Size, due: Int }
+
+// `week` counts the weeks that have ended.
+internal type Lots {
+  pub readonly lifetime: Size,
+  pub readonly total: Size = 0,
+  week: Size = 0,
+  oldest_first: List<Lot> = [],
+}
+  claim @total == @oldest_first.sum(lot => lot.minutes)
+
+  // Nothing is overdue, and nothing waits longer than its lifetime.
+  claim every lot in @oldest_first { lot.minutes > 0 and @week <= lot.due <= @week + @lifetime }
+  claim every i in 0..@oldest_first.size {
+    every j in 0..i { @oldest_first[j].due < @oldest_first[i].due }
+  }
+
+// With no weeks left, the minutes expire at the end of the current week.
+internal data Expiry { minutes: Size, weeks_left: Size }
+
+// The minutes that will have expired once this many more weeks have ended.
+internal spec fn Lots.due_within(self, weeks: Int) -> Int {
+  claim 0 <= result <= @total
+  claim if weeks <= 0 { result == 0 }
+  claim if weeks > @lifetime { result == @total }
+
+  due_before(@oldest_first, @week + weeks)
+}
+
+spec fn due_before(lots: [Lot], week: Int) -> Int {
+  lots.sum(lot => if lot.due < week { lot.minutes } else { 0 })
+}
+
+internal fn Lots.new(lifetime: Size) -> Lots {
+  claim result.total == 0 and result.lifetime == lifetime
+
+  Lots { lifetime }
+}
+
+// Adds minutes to the current week's lot.
+internal fn Lots.add(edit self, minutes: Size) {
+  claim @total == old @total + minutes and @lifetime == old @lifetime
+  claim every weeks: Int {
+    if weeks <= @lifetime { @due_within(weeks) == (old self).due_within(weeks) }
+  }
+
+  if minutes == 0 { return }
+  due = @week + @lifetime
+  @total += minutes
+  if edit @oldest_first.last() is some(newest) and newest.due == due {
+    newest.minutes += minutes
+  } else {
+    @oldest_first.push(Lot { minutes, due })
+  }
+}
+
+// Removes up to `wanted` minutes, oldest first, and returns how many it found.
+internal fn Lots.draw(edit self, wanted: Size) -> Size {
+  claim result == min(wanted, old @total) and @total == old @total - result
+  claim @lifetime == old @lifetime
+  claim every weeks: Int {
+    @due_within(weeks) == max((old self).due_within(weeks) - result, 0)
+  }
+
+  var drawn: Size = 0
+  while drawn < wanted and @total > 0 {
+    invariant drawn <= wanted and @total == old @total - drawn and @lifetime == old @lifetime
+    invariant every weeks: Int {
+      @due_within(weeks) == max((old self).due_within(weeks) - drawn, 0)
+    }
+
+    drawn += @draw_from_oldest(wanted - drawn)
+  }
+
+  drawn
+}
+
+fn Lots.draw_from_oldest(edit self, wanted: Size) -> Size {
+  require wanted > 0 and @total > 0
+  claim 0 < result <= wanted and @total == old @total - result and @lifetime == old @lifetime
+  claim every weeks: Int {
+    @due_within(weeks) == max((old self).due_within(weeks) - result, 0)
+  }
+
+  drawn = min(wanted, @oldest_first[0].minutes)
+  if drawn == @oldest_first[0].minutes {
+    @oldest_first.remove(0)
+  } else {
+    @oldest_first[0].minutes -= drawn
+  }
+
+  @total -= drawn
+  drawn
+}
+
+// Moves on to the next week, and returns the minutes that expired.
+internal fn Lots.end_week(edit self) -> Size {
+  claim result == (old self).due_within(1)
+  claim @total == old @total - result and @lifetime == old @lifetime
+  claim every weeks: Int {
+    if weeks >= 0 {
+      @due_within(weeks) == (old self).due_within(weeks + 1) - result
+    }
+  }
+
+  is_due = @oldest_first.first() is some(oldest) and oldest.due == @week
+  expired = if is_due { @oldest_first.remove(0).minutes } else { 0 }
+  @total -= expired
+  @week += 1
+  expired
+}
+
+internal fn Lots.next_expiry(self) -> Expiry? {
+  claim (result is none) == (@total == 0)
+  claim if result is some(expiry) {
+    @due_within(expiry.weeks_left) == 0
+      and @due_within(expiry.weeks_left + 1) == expiry.minutes
+      and expiry.minutes > 0
+  }
+
+  oldest = try @oldest_first.first()
+  Expiry { minutes: oldest.minutes, weeks_left: oldest.due - @week }
+}
