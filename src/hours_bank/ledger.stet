@@ -32,7 +32,13 @@ internal fn Ledger.balance(self) -> Balance {
 }
 
 // The week's hours count before its deadlines do, so minutes can be used in their last week.
-internal fn Ledger.settle_week(edit self, difference: Difference, is_leaving: Bool) -> Outcome {
+// Whatever would take the worker's own shortfall above `max_owed` becomes the employer's.
+internal fn Ledger.settle_week(
+  edit self,
+  difference: Difference,
+  is_leaving: Bool,
+  max_owed: Minutes? = none,
+) -> Outcome {
   claim old @banked.total + difference.extra()
     == @banked.total + result.taken_off + result.over_ceiling + result.paid_out
   claim old @employer_shortfall.total + old @worker_shortfall + difference.short()
@@ -45,7 +51,7 @@ internal fn Ledger.settle_week(edit self, difference: Difference, is_leaving: Bo
   var outcome = match difference {
     :even => Outcome {}
     :surplus(minutes, _) => @add_surplus(minutes)
-    :shortfall(minutes, asked_by) => @add_shortfall(minutes, asked_by)
+    :shortfall(minutes, asked_by) => @add_shortfall(minutes, asked_by, max_owed)
   }
 
   outcome.paid_out = @banked.end_week()
@@ -69,13 +75,24 @@ fn Ledger.add_surplus(edit self, minutes: Minutes) -> Outcome {
   Outcome { taken_off, over_ceiling: minutes - taken_off - deposit }
 }
 
-fn Ledger.add_shortfall(edit self, minutes: Minutes, asked_by: Party) -> Outcome {
+fn Ledger.add_shortfall(
+  edit self,
+  minutes: Minutes,
+  asked_by: Party,
+  max_owed: Minutes?,
+) -> Outcome {
   taken_off = @banked.draw(minutes)
   uncovered = minutes - taken_off
-  match asked_by {
-    :employer => @employer_shortfall.add(uncovered)
-    :worker => @worker_shortfall += uncovered
+  owed: Minutes = match asked_by {
+    :employer => 0
+    :worker => if max_owed is some(most) {
+      min(uncovered, most - @worker_shortfall)
+    } else {
+      uncovered
+    }
   }
 
+  @worker_shortfall += owed
+  @employer_shortfall.add(uncovered - owed)
   Outcome { taken_off }
 }

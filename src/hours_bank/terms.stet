@@ -22,6 +22,11 @@ pub fn Difference.short(self) -> Minutes {
   if self is :shortfall(minutes, _) { minutes } else { 0 }
 }
 
+// The week as it would have been if the employer hadn't cut it short.
+internal fn Difference.uncut(self) -> Difference {
+  if self is :shortfall(_, :employer) { :even } else { self }
+}
+
 // What the bank decided in one week.
 pub data Outcome {
   taken_off: Minutes = 0,     // extra minutes set against a shortfall, whichever came first

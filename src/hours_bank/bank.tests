@@ -1,0 +1,30 @@
+const limits = Limits { ceiling: 100, pay_after_weeks: 3, forgive_after_weeks: 2 }
+
+fn bank_after(weeks: [Difference]) -> Bank {
+  var bank = Bank.new(limits)
+  for difference in weeks { _ = bank.settle_week(difference) }
+  bank
+}
+
+test "time off costs nothing if the employer's short week used the hours that were saved for it" {
+  var bank =
+    bank_after([:surplus(60, :employer), :shortfall(60, :employer), :shortfall(70, :worker)])
+  expect bank.balance() == Balance { employer_shortfall: 60, worker_shortfall: 10 }
+  expect bank.settle_week(:even, is_leaving: true) == Outcome { forgiven: 60, deducted: 10 }
+}
+
+test "those hours cover nothing once they would have been paid out" {
+  bank = bank_after([
+    :surplus(60, :employer),
+    :shortfall(60, :employer),
+    :even,
+    :even,
+    :shortfall(70, :worker),
+  ])
+  expect bank.balance() == Balance { worker_shortfall: 70 }
+}
+
+test "extra hours that made up the employer's shortfall also cover time off" {
+  bank = bank_after([:shortfall(60, :employer), :surplus(60, :worker), :shortfall(60, :worker)])
+  expect bank.balance() == Balance { employer_shortfall: 60 }
+}
