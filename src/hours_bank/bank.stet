@@ -1,6 +1,7 @@
 // One worker's bank of hours. It knows no dates: each call of `settle_week` is the next week.
 import ./ledger { Ledger }
-import ./terms { Balance, Difference, Limits, Outcome }
+import ./lots { Expiry }
+import ./terms { Balance, Difference, Limits, Minutes, Outcome }
 
 // An employer's short week can cost pay indirectly. It empties the bank, the worker then takes the
 // time off that they had saved for, and that would be deducted when they leave. So the bank also
@@ -9,14 +10,29 @@ import ./terms { Balance, Difference, Limits, Outcome }
 pub type Bank { pub readonly actual: Ledger, pub readonly uncut: Ledger }
   claim @actual.worker_shortfall <= @uncut.worker_shortfall
 
+  // All that's open comes from weeks that have ended, so its time has begun to run.
+  claim @actual.banked.due_within(@actual.limits.pay_after_weeks) == @actual.banked.total
+  claim @actual.employer_shortfall.due_within(@actual.limits.forgive_after_weeks)
+    == @actual.employer_shortfall.total
+
 pub fn Bank.new(limits: Limits) -> Bank {
   Bank { actual: Ledger.new(limits), uncut: Ledger.new(limits) }
 }
 
 pub fn Bank.balance(self) -> Balance { @actual.balance() }
 
+// How many extra minutes the coming week can have before any go straight to overtime.
+pub fn Bank.room(self) -> Minutes { @actual.limits.ceiling - @balance().net() }
+
+// The next banked minutes to be paid for their age, unless they're taken off first.
+pub fn Bank.next_payout(self) -> Expiry? { @actual.banked.next_expiry() }
+
 // If the worker is leaving, all that's open is paid, forgiven or deducted.
 pub fn Bank.settle_week(edit self, difference: Difference, is_leaving: Bool = false) -> Outcome {
+  claim result.over_ceiling == max(difference.extra() - (old self).room(), 0)
+  claim if is_leaving { @balance() == Balance {} } else { result.deducted == 0 }
+  claim @actual.limits == old @actual.limits
+
   deducted_if_uncut = @uncut.settle_week(difference.uncut(), is_leaving).deducted
   @actual.settle_week(difference, is_leaving, max_owed: @uncut.worker_shortfall + deducted_if_uncut)
 }

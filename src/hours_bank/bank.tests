@@ -28,3 +28,15 @@ test "extra hours that made up the employer's shortfall also cover time off" {
   bank = bank_after([:shortfall(60, :employer), :surplus(60, :worker), :shortfall(60, :worker)])
   expect bank.balance() == Balance { employer_shortfall: 60 }
 }
+
+test "there's room up to the ceiling, and for making up any shortfall" {
+  expect bank_after([]).room() == 100
+  expect bank_after([:surplus(130, :employer)]).room() == 0
+  expect bank_after([:shortfall(5, :employer), :shortfall(7, :worker)]).room() == 112
+}
+
+test "the next payout is what's left of the oldest surplus" {
+  expect bank_after([:shortfall(5, :employer)]).next_payout() is none
+  bank = bank_after([:surplus(30, :employer), :surplus(40, :employer), :shortfall(10, :worker)])
+  expect bank.next_payout() == Expiry { minutes: 20, weeks_left: 0 }
+}

@@ -21,3 +21,51 @@ internal fn cuts_never_cost_pay(limits: Limits, history: [Step]) -> Bool {
 
   true
 }
+
+// If the worker keeps to their contract, nothing is paid before the forecast says, and then just
+// what it says.
+internal fn forecast_comes_true(take bank: Bank) -> Bool {
+  claim result
+
+  forecast = bank.next_payout() else return bank.balance().banked == 0
+  for week in 0..forecast.weeks_left {
+    invariant bank.actual.banked.due_within(forecast.weeks_left - week) == 0
+    invariant bank.actual.banked.due_within(forecast.weeks_left - week + 1) == forecast.minutes
+
+    if bank.settle_week(:even).overtime() > 0 { return false }
+  }
+
+  bank.settle_week(:even).overtime() == forecast.minutes
+}
+
+// Whatever happens meanwhile, all that's banked now has been taken off or paid by the deadline.
+internal fn surplus_leaves_in_time(take bank: Bank, weeks: [Difference]) -> Bool {
+  require weeks.size == bank.actual.limits.pay_after_weeks
+  claim result
+
+  var waiting: Int = bank.balance().banked
+  for at, difference in weeks {
+    invariant waiting <= bank.actual.banked.due_within(weeks.size - at)
+
+    outcome = bank.settle_week(difference)
+    waiting -= outcome.taken_off + outcome.paid_out
+  }
+
+  waiting <= 0
+}
+
+// Likewise, the employer's shortfall has been made up or forgiven by its deadline.
+internal fn shortfall_ends_in_time(take bank: Bank, weeks: [Difference]) -> Bool {
+  require weeks.size == bank.actual.limits.forgive_after_weeks
+  claim result
+
+  var waiting: Int = bank.balance().employer_shortfall
+  for at, difference in weeks {
+    invariant waiting <= bank.actual.employer_shortfall.due_within(weeks.size - at)
+
+    outcome = bank.settle_week(difference)
+    waiting -= outcome.taken_off + outcome.forgiven
+  }
+
+  waiting <= 0
+}

@@ -20,7 +20,7 @@ internal type Lots {
   }
 
 // With no weeks left, the minutes expire at the end of the current week.
-internal data Expiry { minutes: Size, weeks_left: Size }
+pub data Expiry { minutes: Size, weeks_left: Size }
 
 // The minutes that will have expired once this many more weeks have ended.
 internal spec fn Lots.due_within(self, weeks: Int) -> Int {
