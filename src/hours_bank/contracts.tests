@@ -1,8 +1,4 @@
-import ./helpers { week }
-
-fn contract(first: Size, last: Size?, weekly_minutes: WeekMinutes = 2400) -> Contract {
-  Contract { first_week: week(first), last_week: last.map(number => week(number)), weekly_minutes }
-}
+import ./helpers { contract, week }
 
 test "a worker leaves at a gap between contracts, and not at a change of hours" {
   employment = Employment.new([contract(5, none, 30), contract(1, 2, 10), contract(3, 3, 20)])
