@@ -7,6 +7,9 @@ import ./week { Week, WeekMinutes }
 // A week in which something happened, and the balance at its end.
 pub data Entry { week: Week, difference: Difference, outcome: Outcome, balance: Balance }
 
+// Banked minutes that have to be paid when the week ends.
+pub data Payout { week: Week, minutes: Minutes }
+
 // Every week before `coming_week` is settled.
 pub type Account {
   pub readonly employment: Employment,
@@ -64,6 +67,27 @@ pub fn Account.record(edit self, week: Week, worked: WeekMinutes, asked_by: Part
 
 // Settles the weeks up to and including this one, as if they were worked to contract.
 pub fn Account.settle_through(edit self, week: Week) { @settle_before(week.plus(1)) }
+
+pub fn Account.balance(self) -> Balance { @bank.balance() }
+
+// What will be paid next, for its age or because the worker leaves, if they work to contract.
+pub fn Account.next_payout(self) -> Payout? {
+  claim (result is none) == (@balance().banked == 0)
+
+  oldest = try @bank.next_payout()
+  due = @coming_week.plus(oldest.weeks_left)
+  if @employment.next_leaving(@coming_week) is some(leaving) and leaving <= due {
+    return Payout { week: leaving, minutes: @balance().banked }
+  }
+
+  Payout { week: due, minutes: oldest.minutes }
+}
+
+// The most extra minutes that a manager can ask for in the coming week without sending any
+// straight to overtime. It's 0 if the worker has no contract then.
+pub fn Account.may_ask(self) -> Minutes {
+  if @employment.minutes_in(@coming_week) is none { 0 } else { @bank.room() }
+}
 
 spec fn Account.extra(self) -> Int { @entries.sum(entry => entry.difference.extra()) }
 spec fn Account.short(self) -> Int { @entries.sum(entry => entry.difference.short()) }

@@ -50,3 +50,33 @@ test "a week is entered once, under a contract, with who asked" {
   expect account.record(week(6), 2400, none) fails :no_contract
   expect account.record(week(3), each(2399, 2401), none) fails :nobody_asked
 }
+
+test "leaving brings the next payout forward, and leaves nothing to ask for" {
+  var account = account_with([contract(0, 2)])
+  account.record(week(0), 2430, :employer)
+  account.record(week(1), 2440, :worker)
+  expect account.next_payout() == Payout { week: week(2), minutes: 70 }
+  expect account.may_ask() == 30
+  account.settle_through(week(2))
+  expect account.next_payout() is none and account.may_ask() == 0
+}
+
+type NearContract = Int where 2340 <= it <= 2490
+type Notice = Int where 0 <= it <= 4
+
+test "the report comes true" (weeks: List<(NearContract, Party)>, notice: Notice?) {
+  var account = account_with([contract(0, notice.map(more => weeks.size + more))])
+  for number, (worked, asked_by) in weeks { account.record(week(number), worked, asked_by) }
+
+  for beyond in 0..2 {
+    var asked = copy account
+    asked.record(account.coming_week, 2400 + account.may_ask() + beyond, :employer)
+    expect asked.entries[account.entries.size..].sum(entry => entry.outcome.over_ceiling) == beyond
+  }
+
+  var later = copy account
+  later.settle_through(account.coming_week.plus(9))
+  paid = later.entries[account.entries.size..].first_where(entry => entry.outcome.overtime() > 0)
+  expect account.next_payout()
+    == paid.map(entry => Payout { week: entry.week, minutes: entry.outcome.overtime() })
+}
