@@ -2,9 +2,9 @@ import time { Date }
 
 const first_monday_of_1970 = 4  // as a day number
 const weeks_in_400_years = 20_871
+pub const minutes_in_a_week = 7 * 24 * 60
 
-// No week has more minutes than this.
-pub type WeekMinutes = Int where 0 <= it <= 7 * 24 * 60
+pub type WeekMinutes = Int where 0 <= it <= minutes_in_a_week
 
 // A week runs from Monday to Sunday, and is written as the date of its Monday.
 pub type Week { pub readonly number: Int }

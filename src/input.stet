@@ -1,0 +1,41 @@
+// Reads the command's two CSV files.
+import csv
+import ./hours { Hours }
+import ./hours_bank/contracts { Contract }
+import ./hours_bank/hotel { StaffContract, WorkedWeek }
+import ./hours_bank/terms { Party }
+import ./hours_bank/week { Week, minutes_in_a_week }
+
+type Name = Text where not it.is_empty(), "can't be blank"
+
+type WeekHours = Hours
+  where it.minutes <= minutes_in_a_week, "can't be more than a week's 168 hours"
+
+data ContractRow { worker: Name, first_week: Week, last_week: Week?, weekly_hours: WeekHours }
+data TimesheetRow { worker: Name, week: Week, worked: WeekHours, asked_by: Party? }
+
+ContractRow is csv.Csv
+TimesheetRow is csv.Csv
+
+pub fn parse_contracts(text: Str) -> List<StaffContract> {
+  csv.decode<ContractRow>(text, ',', csv.RecordOptions { trim_cells: true }).map(row => {
+    contract = Contract {
+      first_week: row.first_week,
+      last_week: row.last_week,
+      weekly_minutes: row.weekly_hours.minutes,
+    }
+
+    StaffContract { worker: row.worker, contract }
+  })
+}
+
+pub fn parse_timesheet(text: Str) -> List<WorkedWeek> {
+  csv.decode<TimesheetRow>(text, ',', csv.RecordOptions { trim_cells: true }).map(row => {
+    WorkedWeek {
+      worker: row.worker,
+      week: row.week,
+      worked: row.worked.minutes,
+      asked_by: row.asked_by,
+    }
+  })
+}
