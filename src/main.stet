@@ -19,6 +19,7 @@ data Options {
   ceiling: Hours,       // the most that a bank may hold
   pay_after: Size,      // how long a surplus may stay banked
   forgive_after: Size,  // how long the employer's shortfall stays open
+  statement: Bool,      // list what happened in each week instead
 }
 
 Options is cli.Cli {
@@ -45,7 +46,7 @@ fn make_report(options: Options) -> Text {
     fail BadInput { message: "{problem}" }
   }
 
-  report.balances(accounts)
+  if options.statement { report.statement(accounts) } else { report.balances(accounts) }
 }
 
 fn read_file<Row: Owned, E: Shown>(

@@ -3,6 +3,7 @@ import server/scenarios { CommandResult, run_command, write_file }
 
 const contracts: [u8] = embed "../example/contracts.csv"
 const timesheet: [u8] = embed "../example/timesheet.csv"
+const statement: [u8] = embed "../example/statement.txt"
 const limits = "--ceiling 30 --pay-after 20 --forgive-after 8"
 
 fn with_example(scene: fn()) {
@@ -27,6 +28,13 @@ test "the example's balances" with scenarios {
     """
 
   with_example(() => { expect run() == CommandResult { stdout: expected } })
+}
+
+test "the example's statement" with scenarios {
+  with_example(() => {
+    expect run("--through 2026-11-30 --statement")
+      == CommandResult { stdout: statement.utf8_lossy() }
+  })
 }
 
 test "a mistake in a file is named, and nothing is reported" with scenarios {

@@ -1,7 +1,7 @@
 // Lays out the tables that the command prints.
 import unicode
 import ./hours
-import ./hours_bank/account { Account }
+import ./hours_bank/account { Account, Entry }
 
 pub fn balances(accounts: Map<Text, Account>) -> Text {
   var rows: List<List<Text>> = [
@@ -25,6 +25,44 @@ pub fn balances(accounts: Map<Text, Account>) -> Text {
   }
 
   unicode.format_table(rows, [:left, :right, :right, :right, :right, :right, :left])
+}
+
+pub fn statement(accounts: Map<Text, Account>) -> Text {
+  var rows: List<List<Text>> = [
+    [
+      "worker", "week of", "asked by", "hours", "taken off", "over ceiling", "paid out", "forgiven",
+      "deducted", "balance",
+    ],
+  ]
+  for worker, account in accounts {
+    for entry in account.entries { rows.push(statement_row(worker, entry)) }
+  }
+
+  unicode.format_table(
+    rows,
+    List.filled(3, unicode.Align.left) + List.filled(7, unicode.Align.right),
+  )
+}
+
+fn statement_row(worker: Str, entry: Entry) -> List<Text> {
+  (asked_by, change) = match entry.difference {
+    :even => ("-", "-")
+    :surplus(minutes, party) => (party.name, "+{hours.format(minutes)}")
+    :shortfall(minutes, party) => (party.name, "-{hours.format(minutes)}")
+  }
+
+  [
+    worker,
+    "{entry.week}",
+    asked_by,
+    change,
+    amount(entry.outcome.taken_off),
+    amount(entry.outcome.over_ceiling),
+    amount(entry.outcome.paid_out),
+    amount(entry.outcome.forgiven),
+    amount(entry.outcome.deducted),
+    hours.format(entry.balance.net()),
+  ]
 }
 
 // A dash for zero lets the amounts stand out.

@@ -25,3 +25,7 @@ run() {
 # The summer's first 16 weeks filled the bank, and the first of them is due next.
 run --through 2036-09-15 > balances
 test "$(tr -s ' ' < balances | grep -c ' 80:00 - - - 5:00 2036-09-22$')" = 1000
+
+# In each of the 11 summers, the other 10 weeks went straight to overtime.
+run --through 2036-09-15 --statement > statement
+test "$(tr -s ' ' < statement | grep -c ' employer +5:00 - 5:00 - - - 80:00$')" = 110000
