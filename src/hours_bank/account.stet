@@ -85,7 +85,7 @@ pub fn Account.next_payout(self) -> Payout? {
 
 // The most extra minutes that a manager can ask for in the coming week without sending any
 // straight to overtime. It's 0 if the worker has no contract then.
-pub fn Account.may_ask(self) -> Minutes {
+pub fn Account.may_ask(self) -> Int {
   if @employment.minutes_in(@coming_week) is none { 0 } else { @bank.room() }
 }
 

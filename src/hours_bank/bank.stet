@@ -22,7 +22,11 @@ pub fn Bank.new(limits: Limits) -> Bank {
 pub fn Bank.balance(self) -> Balance { @actual.balance() }
 
 // How many extra minutes the coming week can have before any go straight to overtime.
-pub fn Bank.room(self) -> Minutes { @actual.limits.ceiling - @balance().net() }
+pub fn Bank.room(self) -> Int {
+  claim result >= 0
+
+  @actual.limits.ceiling - @balance().net()
+}
 
 // The next banked minutes to be paid for their age, unless they're taken off first.
 pub fn Bank.next_payout(self) -> Expiry? { @actual.banked.next_expiry() }

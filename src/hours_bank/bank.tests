@@ -35,6 +35,12 @@ test "there's room up to the ceiling, and for making up any shortfall" {
   expect bank_after([:shortfall(5, :employer), :shortfall(7, :worker)]).room() == 112
 }
 
+test "the highest ceiling still leaves room for making up a shortfall" {
+  var bank = Bank.new(Limits { ..limits, ceiling: 1 << 56 })
+  _ = bank.settle_week(:shortfall(5, :worker))
+  expect bank.room() == (1 << 56) + 5
+}
+
 test "the next payout is what's left of the oldest surplus" {
   expect bank_after([:shortfall(5, :employer)]).next_payout() is none
   bank = bank_after([:surplus(30, :employer), :surplus(40, :employer), :shortfall(10, :worker)])

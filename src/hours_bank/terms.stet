@@ -45,6 +45,4 @@ pub data Balance {
   worker_shortfall: Minutes = 0,
 }
 
-pub fn Balance.shortfall(self) -> Minutes { @employer_shortfall + @worker_shortfall }
-
-pub fn Balance.net(self) -> Int { @banked - @shortfall() }
+pub fn Balance.net(self) -> Int { @banked - @employer_shortfall - @worker_shortfall }
