@@ -9,14 +9,16 @@ internal type Lots {
   pub readonly lifetime: Size,
   pub readonly total: Size = 0,
   week: Size = 0,
-  oldest_first: List<Lot> = [],
+  oldest_first: Deque<Lot> = Deque(),
 }
-  claim @total == @oldest_first.sum(lot => lot.minutes)
+  claim @total == listed(@oldest_first).sum(lot => lot.minutes)
 
   // Nothing is overdue, and nothing waits longer than its lifetime.
-  claim every lot in @oldest_first { lot.minutes > 0 and @week <= lot.due <= @week + @lifetime }
+  claim every lot in listed(@oldest_first) {
+    lot.minutes > 0 and @week <= lot.due <= @week + @lifetime
+  }
   claim every i in 0..@oldest_first.size {
-    every j in 0..i { @oldest_first[j].due < @oldest_first[i].due }
+    every j in 0..i { listed(@oldest_first)[j].due < listed(@oldest_first)[i].due }
   }
 
 // With no weeks left, the minutes expire at the end of the current week.
@@ -28,8 +30,10 @@ internal spec fn Lots.due_within(self, weeks: Int) -> Int {
   claim if weeks <= 0 { result == 0 }
   claim if weeks > @lifetime { result == @total }
 
-  due_before(@oldest_first, @week + weeks)
+  due_before(listed(@oldest_first), @week + weeks)
 }
+
+spec fn listed(lots: Deque<Lot>) -> [Lot] { range_list(0, lots.size).map(i => lots[i]) }
 
 spec fn due_before(lots: [Lot], week: Int) -> Int {
   lots.sum(lot => if lot.due < week { lot.minutes } else { 0 })
@@ -54,7 +58,8 @@ internal fn Lots.add(edit self, minutes: Size) {
   if edit @oldest_first.last() is some(newest) and newest.due == due {
     newest.minutes += minutes
   } else {
-    @oldest_first.push(Lot { minutes, due })
+    @oldest_first.push_back(Lot { minutes, due })
+    prove listed(@oldest_first) == listed(old @oldest_first) + [Lot { minutes, due }]
   }
 }
 
@@ -88,7 +93,7 @@ fn Lots.draw_from_oldest(edit self, wanted: Size) -> Size {
 
   drawn = min(wanted, @oldest_first[0].minutes)
   if drawn == @oldest_first[0].minutes {
-    @oldest_first.remove(0)
+    _ = remove_first(edit @oldest_first)
   } else {
     @oldest_first[0].minutes -= drawn
   }
@@ -108,7 +113,7 @@ internal fn Lots.end_week(edit self) -> Size {
   }
 
   is_due = @oldest_first.first() is some(oldest) and oldest.due == @week
-  expired = if is_due { @oldest_first.remove(0).minutes } else { 0 }
+  expired = if is_due { remove_first(edit @oldest_first).minutes } else { 0 }
   @total -= expired
   @week += 1
   expired
@@ -124,4 +129,10 @@ internal fn Lots.next_expiry(self) -> Expiry? {
 
   oldest = try @oldest_first.first()
   Expiry { minutes: oldest.minutes, weeks_left: oldest.due - @week }
+}
+
+fn remove_first(edit lots: Deque<Lot>) -> Lot {
+  claim result == listed(old lots)[0] and listed(lots) == listed(old lots)[1..]
+
+  lots.pop_front() else panic("the caller has seen the oldest lot")
 }
