@@ -37,6 +37,10 @@ pub fn Bank.settle_week(edit self, difference: Difference, is_leaving: Bool = fa
   claim if is_leaving { @balance() == Balance {} } else { result.deducted == 0 }
   claim @actual.limits == old @actual.limits
 
+  // Only time off that the worker asked for can add to what they owe or are charged.
+  claim @actual.worker_shortfall + result.deducted - old @actual.worker_shortfall
+    <= if difference is :shortfall(minutes, :worker) { minutes } else { 0 }
+
   deducted_if_uncut = @uncut.settle_week(difference.uncut(), is_leaving).deducted
   @actual.settle_week(difference, is_leaving, max_owed: @uncut.worker_shortfall + deducted_if_uncut)
 }
