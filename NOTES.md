@@ -15,3 +15,14 @@
 6. The report can be relied on. Its next payout happens unless I take time off, and a manager can ask for just the hours that it gives without going over the ceiling.
 
 ## Other rules
+- A deadline of N weeks falls at the end of the Nth week after the minutes arose, once that week's hours have counted. With 0, it's the end of their own week.
+- A surplus is treated the same whoever asked for it.
+- A surplus makes up the worker's own shortfall before the employer's, and the employer's oldest first. Those minutes count as taken off.
+- If time off would have been covered but for the employer's short weeks, that part becomes the employer's shortfall, dated from the time off.
+- A contract covers whole weeks. For a part week, give that week a contract of its own.
+- The bank carries over to a contract that begins the next week. Any gap counts as leaving, and the worker returns to an empty bank.
+- If the worker leaves by the time the next payout is due, that payout is the whole bank, in their last week.
+- "May ask" is 0 for someone with no contract in the coming week. It knows nothing of legal limits on a week's hours.
+- Rows may be in any order. Those after `--through` are left out, as is anyone who won't have begun by the week after it.
+- Names must match exactly, apart from spaces around them.
+- One mistake stops the whole report: overlapping contracts, a week entered twice or with no contract, a difference with no asker, more than 168 hours in a week, or decimal hours.
