@@ -16,9 +16,9 @@ internal fn cuts_never_cost_pay(limits: Limits, history: [Step]) -> Bool {
     is_cut = step.difference is :shortfall(_, :employer)
     with_cuts = cut.settle_week(step.difference, step.is_leaving)
     without_cuts = spared.settle_week(if is_cut { :even } else { step.difference }, step.is_leaving)
-    prove identical(cut.uncut, spared.uncut) by { cases step.difference }
-    prove identical(spared.actual, spared.uncut) by { cases step.difference }
-    prove with_cuts.deducted <= without_cuts.deducted by { cases step.difference }
+    prove identical(cut.uncut, spared.uncut)
+    prove identical(spared.actual, spared.uncut)
+    prove with_cuts.deducted <= without_cuts.deducted
     if with_cuts.deducted > without_cuts.deducted { return false }
   }
 

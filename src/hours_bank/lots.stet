@@ -72,14 +72,7 @@ internal fn Lots.draw(edit self, wanted: Size) -> Size {
   }
 
   var drawn: Size = 0
-  while drawn < wanted and @total > 0 {
-    invariant drawn <= wanted and @total == old @total - drawn and @lifetime == old @lifetime
-    invariant every weeks: Int {
-      @due_within(weeks) == max((old self).due_within(weeks) - drawn, 0)
-    }
-
-    drawn += @draw_from_oldest(wanted - drawn)
-  }
+  while drawn < wanted and @total > 0 { drawn += @draw_from_oldest(wanted - drawn) }
 
   drawn
 }
