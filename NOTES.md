@@ -22,7 +22,7 @@
 - A contract covers whole weeks. For a part week, give that week a contract of its own.
 - The bank carries over to a contract that begins the next week. Any gap counts as leaving, and the worker returns to an empty bank.
 - If the worker leaves by the time the next payout is due, that payout is the whole bank, in their last week.
-- "May ask" is 0 for someone with no contract in the coming week. It knows nothing of legal limits on a week's hours.
+- "May ask" is 0 for someone with no contract in the coming week. It never takes that week past 168 hours, but knows nothing of legal limits.
 - Rows may be in any order. Those after `--through` are left out, as is anyone who won't have begun by the week after it.
 - Names must match exactly, apart from spaces around them.
 - One mistake stops the whole report: overlapping contracts, a week entered twice or with no contract, a difference with no asker, more than 168 hours in a week, or decimal hours.

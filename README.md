@@ -20,7 +20,7 @@ prints
     Bo           -                 -               -        -            -  -
     Cy           -              4:00               -    34:00            -  -
 
-"May ask" is how many more hours a manager can ask for before any go over the ceiling. Add `--statement` to see each surplus and shortfall, who asked for it, and what payroll has to pay or deduct, as in [example/statement.txt](example/statement.txt).
+"May ask" is how many more hours a manager can ask for in the coming week before any go over the ceiling. Add `--statement` to see each surplus and shortfall, who asked for it, and what payroll has to pay or deduct, as in [example/statement.txt](example/statement.txt).
 
 | File | Its CSV columns |
 |-|-|

@@ -2,7 +2,7 @@
 import ./bank { Bank }
 import ./contracts { Employment }
 import ./terms { Balance, Difference, Limits, Minutes, Outcome, Party }
-import ./week { Week, WeekMinutes }
+import ./week { Week, WeekMinutes, minutes_in_a_week }
 
 // A week in which something happened, and the balance at its end.
 pub data Entry { week: Week, difference: Difference, outcome: Outcome, balance: Balance }
@@ -84,9 +84,11 @@ pub fn Account.next_payout(self) -> Payout? {
 }
 
 // The most extra minutes that a manager can ask for in the coming week without sending any
-// straight to overtime. It's 0 if the worker has no contract then.
+// straight to overtime. It's 0 if the worker has no contract then. Room that doesn't fit in that
+// week isn't offered, since it's gone once a shortfall is forgiven.
 pub fn Account.may_ask(self) -> Int {
-  if @employment.minutes_in(@coming_week) is none { 0 } else { @bank.room() }
+  contracted = @employment.minutes_in(@coming_week) else return 0
+  min(@bank.room(), minutes_in_a_week - contracted)
 }
 
 spec fn Account.extra(self) -> Int { @entries.sum(entry => entry.difference.extra()) }

@@ -61,6 +61,12 @@ test "leaving brings the next payout forward, and leaves nothing to ask for" {
   expect account.next_payout() is none and account.may_ask() == 0
 }
 
+test "a manager may never ask for more than the week holds" {
+  var account = account_with([contract(0, none)])
+  for number in 0..127 { account.record(week(number), 2340, :worker) }
+  expect account.may_ask() == 128 * 60
+}
+
 type NearContract = Int where 2340 <= it <= 2490
 type Notice = Int where 0 <= it <= 4
 
@@ -69,6 +75,8 @@ test "the report comes true" (weeks: List<(NearContract, Party)>, notice: Notice
   for number, (worked, asked_by) in weeks { account.record(week(number), worked, asked_by) }
 
   for beyond in 0..2 {
+    // A week that's already full has no further minute to try.
+    if beyond == 1 and account.may_ask() == 128 * 60 { break }
     var asked = copy account
     asked.record(account.coming_week, 2400 + account.may_ask() + beyond, :employer)
     expect asked.entries[account.entries.size..].sum(entry => entry.outcome.over_ceiling) == beyond
