@@ -1,5 +1,5 @@
 import ./contracts { Contract }
-import ./helpers { contract, week }
+import ./helpers { contract, monday, week }
 
 const limits = Limits { ceiling: 100, pay_after_weeks: 3, forgive_after_weeks: 2 }
 
@@ -87,4 +87,89 @@ test "the report comes true" (weeks: List<(NearContract, Party)>, notice: Notice
   paid = later.entries[account.entries.size..].first_where(entry => entry.outcome.overtime() > 0)
   expect account.next_payout()
     == paid.map(entry => Payout { week: entry.week, minutes: entry.outcome.overtime() })
+}
+
+// A row of a timesheet: the week's month and day in 2026, the hours worked, and who asked.
+type Hours = Int where 0 <= it <= 168
+type Row = (Text, Hours, Party)
+
+// The account after these rows, on a 40-hour contract that ends with the last of them if it `ends`.
+fn season(rows: [Row], ends: Bool = true) -> Account {
+  weeks = rows.map(row => monday("2026-{row.0}"))
+  last_week = if ends { weeks.last() } else { none }
+  var account = Account.new(
+    Employment.new([Contract { first_week: week(0), last_week, weekly_minutes: 40 * 60 }]),
+    Limits { ceiling: 10 * 60, pay_after_weeks: 4, forgive_after_weeks: 8 },
+  )
+
+  for at, (_, hours, asked_by) in rows { account.record(weeks[at], hours * 60, asked_by) }
+  account
+}
+
+fn Account.outcome_on(self, day: Str) -> Outcome? {
+  @entries.first_where(entry => entry.week == monday("2026-{day}"))?.outcome
+}
+
+// The first short week leaves room for the hours of June 22, and the second one uses them.
+fn summer(june_22: Hours = 50, july_6: Hours = 30) -> List<Row> {
+  [
+    ("06-01", 50, :employer),
+    ("06-08", 30, :employer),
+    ("06-22", june_22, :employer),
+    ("07-06", july_6, :employer),
+  ]
+}
+
+test "extra hours that a short week used still cover time off" {
+  account = season(summer() + [("07-13", 30, :worker)])
+  expect account.outcome_on("07-13") == Outcome { forgiven: 10 * 60 }
+}
+
+test "without that short week, they're simply taken off" {
+  account = season(summer(july_6: 40) + [("07-13", 30, :worker)])
+  expect account.outcome_on("07-13") == Outcome { taken_off: 10 * 60 }
+}
+
+test "time off that's spared is the employer's shortfall, dated from the time off" {
+  var account = season(summer() + [("07-13", 30, :worker)], ends: false)
+  expect account.balance() == Balance { employer_shortfall: 10 * 60 }
+  expect account.may_ask() == 20 * 60
+  account.settle_through(monday("2026-09-07"))
+  expect account.outcome_on("09-07") == Outcome { forgiven: 10 * 60 }
+}
+
+test "hours that went over the ceiling cover no time off" {
+  account = season(summer(june_22: 56) + [("07-13", 26, :worker)])
+  expect account.outcome_on("06-22") == Outcome { over_ceiling: 6 * 60 }
+  expect account.outcome_on("07-13") == Outcome { forgiven: 10 * 60, deducted: 4 * 60 }
+}
+
+test "used hours cover time off until they would have been paid out" {
+  in_time = season(summer() + [("07-20", 30, :worker)])
+  expect in_time.outcome_on("07-20") == Outcome { forgiven: 10 * 60 }
+  too_late = season(summer() + [("07-27", 30, :worker)])
+  expect too_late.outcome_on("07-27") == Outcome { deducted: 10 * 60 }
+}
+
+test "each used minute covers time off once" {
+  account = season(summer() + [("07-13", 34, :worker), ("07-20", 34, :worker)])
+  expect account.outcome_on("07-20") == Outcome { forgiven: 10 * 60, deducted: 2 * 60 }
+}
+
+test "extra hours that made up an earlier short week cover time off too" {
+  account = season([
+    ("06-01", 50, :employer),
+    ("06-08", 20, :employer),
+    ("06-22", 50, :employer),
+    ("07-13", 30, :worker),
+  ])
+  expect account.outcome_on("06-22") == Outcome { taken_off: 10 * 60 }
+  expect account.outcome_on("07-13") == Outcome { forgiven: 10 * 60 }
+}
+
+test "time off is spared if it would have been covered with no week cut" {
+  account = season(summer(july_6: 50) + [("07-27", 30, :worker)])
+  expect account.outcome_on("07-06") == Outcome { over_ceiling: 10 * 60 }
+  expect account.outcome_on("07-20") == Outcome { paid_out: 10 * 60 }
+  expect account.outcome_on("07-27") == Outcome { forgiven: 10 * 60 }
 }
