@@ -1,6 +1,7 @@
 // Rules about many weeks at once. Nothing calls this code, which is here to be proved.
 import ./bank { Bank }
-import ./terms { Difference, Limits }
+import ./ledger { Ledger }
+import ./terms { Difference, Limits, Minutes }
 
 internal data Step { difference: Difference, is_leaving: Bool }
 
@@ -20,6 +21,53 @@ internal fn cuts_never_cost_pay(limits: Limits, history: [Step]) -> Bool {
     prove identical(spared.actual, spared.uncut)
     prove with_cuts.deducted <= without_cuts.deducted
     if with_cuts.deducted > without_cuts.deducted { return false }
+  }
+
+  true
+}
+
+// A colleague is never cut short, and works the same extra minutes, less those that the worker was
+// paid as over the ceiling. However high the colleague's ceiling, the worker never owes more, and
+// is never charged more.
+internal fn used_hours_still_cover_time_off(
+  limits: Limits,
+  other_ceiling: Minutes,
+  history: [Step],
+) -> Bool {
+  claim result
+
+  var bank = Bank.new(limits), colleague = Ledger.new(Limits { ..limits, ceiling: other_ceiling })
+  for step in history {
+    outcome = bank.settle_week(step.difference, step.is_leaving)
+    theirs: Difference = match step.difference {
+      :surplus(minutes, asked_by) => :surplus(minutes - outcome.over_ceiling, asked_by)
+      :shortfall(minutes, :worker) => :shortfall(minutes, :worker)
+      :shortfall(_, :employer) | :even => :even
+    }
+
+    if outcome.deducted > colleague.settle_week(theirs, step.is_leaving).deducted { return false }
+    if bank.balance().worker_shortfall > colleague.worker_shortfall { return false }
+  }
+
+  true
+}
+
+// The worker leaves in the last of these weeks. Whichever were cut short, final pay loses at most
+// their own time off, less every extra minute that's too recent to have been paid out and didn't
+// go over the ceiling.
+internal fn final_pay_credits_recent_hours(limits: Limits, weeks: [Difference]) -> Bool {
+  claim result
+
+  var bank = Bank.new(limits), time_off = 0, recent_extra = 0
+  for at, difference in weeks {
+    weeks_left = weeks.size - 1 - at
+    outcome = bank.settle_week(difference, is_leaving: weeks_left == 0)
+    if difference is :shortfall(minutes, :worker) { time_off += minutes }
+    if weeks_left <= limits.pay_after_weeks {
+      recent_extra += difference.extra() - outcome.over_ceiling
+    }
+
+    if outcome.deducted > max(time_off - recent_extra, 0) { return false }
   }
 
   true

@@ -53,24 +53,31 @@ data Week { change: Change, asked_by: Party }
 
 fn compare(limits: Limits, weeks: [Week], leaves_in: Int) {
   var bank = Bank.new(limits), model = Model { limits }, uncut = Model { limits }
+  var recount = Model { limits: Limits { ..limits, ceiling: Size.largest() } }
   for at, week in weeks {
-    var expected = Outcome {}, if_uncut = Outcome {}
+    var expected = Outcome {}, ignored = Outcome {}
     for _ in 0..max(week.change, 0) {
-      uncut.work_extra_minute(edit if_uncut)
+      uncut.work_extra_minute(edit ignored)
       model.work_extra_minute(edit expected)
     }
+
+    for _ in expected.over_ceiling..max(week.change, 0) { recount.work_extra_minute(edit ignored) }
 
     missed = max(-week.change, 0)
     is_own = week.asked_by is :worker
     if is_own {
-      for _ in 0..missed { uncut.miss_minute(true, edit if_uncut) }
+      for _ in 0..missed {
+        uncut.miss_minute(true, edit ignored)
+        recount.miss_minute(true, edit ignored)
+      }
     }
 
     for _ in 0..missed {
-      model.miss_minute(is_own and model.owed < uncut.owed, edit expected)
+      model.miss_minute(is_own and model.owed < min(uncut.owed, recount.owed), edit expected)
     }
 
-    uncut.end_week(at == leaves_in, edit if_uncut)
+    uncut.end_week(at == leaves_in, edit ignored)
+    recount.end_week(at == leaves_in, edit ignored)
     model.end_week(at == leaves_in, edit expected)
 
     difference: Difference = match week.change.sign() {
