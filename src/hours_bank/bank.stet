@@ -1,14 +1,24 @@
 // One worker's bank of hours. It knows no dates: each call of `settle_week` is the next week.
 import ./ledger { Ledger }
 import ./lots { Expiry }
+import ./recount { Recount }
 import ./terms { Balance, Difference, Limits, Minutes, Outcome }
 
 // An employer's short week can cost pay indirectly. It empties the bank, the worker then takes the
-// time off that they had saved for, and that would be deducted when they leave. So the bank also
-// keeps `uncut`, the ledger as it would be if the employer had never cut a week short, and the
-// worker never owes more than they would there.
-pub type Bank { pub readonly actual: Ledger, pub readonly uncut: Ledger }
+// time off that they had saved for, and that would be deducted when they leave. So the worker never
+// owes more than in either of two other counts, which both leave out the employer's short weeks:
+// - `uncut` is the ledger as it would have been, where a fuller bank sends other hours over the
+//   ceiling.
+// - `recount` has just the extra hours that really stayed under the ceiling.
+// Either can be the lower, so neither replaces the other.
+pub type Bank {
+  pub readonly actual: Ledger,
+  pub readonly uncut: Ledger,
+  pub readonly recount: Recount,
+}
   claim @actual.worker_shortfall <= @uncut.worker_shortfall
+  claim @actual.worker_shortfall <= @recount.owed
+  claim @recount.cover.lifetime == @actual.limits.pay_after_weeks
 
   // All that's open comes from weeks that have ended, so its time has begun to run.
   claim @actual.banked.due_within(@actual.limits.pay_after_weeks) == @actual.banked.total
@@ -16,7 +26,11 @@ pub type Bank { pub readonly actual: Ledger, pub readonly uncut: Ledger }
     == @actual.employer_shortfall.total
 
 pub fn Bank.new(limits: Limits) -> Bank {
-  Bank { actual: Ledger.new(limits), uncut: Ledger.new(limits) }
+  Bank {
+    actual: Ledger.new(limits),
+    uncut: Ledger.new(limits),
+    recount: Recount.new(limits.pay_after_weeks),
+  }
 }
 
 pub fn Bank.balance(self) -> Balance { @actual.balance() }
@@ -41,6 +55,8 @@ pub fn Bank.settle_week(edit self, difference: Difference, is_leaving: Bool = fa
   claim @actual.worker_shortfall + result.deducted - old @actual.worker_shortfall
     <= if difference is :shortfall(minutes, :worker) { minutes } else { 0 }
 
+  owed_in_recount = @recount.settle_week(difference, @room(), is_leaving)
   deducted_if_uncut = @uncut.settle_week(difference.uncut(), is_leaving).deducted
-  @actual.settle_week(difference, is_leaving, max_owed: @uncut.worker_shortfall + deducted_if_uncut)
+  owed_if_uncut = @uncut.worker_shortfall + deducted_if_uncut
+  @actual.settle_week(difference, is_leaving, max_owed: min(owed_if_uncut, owed_in_recount))
 }

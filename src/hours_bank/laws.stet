@@ -13,6 +13,9 @@ internal fn cuts_never_cost_pay(limits: Limits, history: [Step]) -> Bool {
   var cut = Bank.new(limits), spared = Bank.new(limits)
   for step in history {
     invariant identical(cut.uncut, spared.uncut) and identical(spared.actual, spared.uncut)
+    invariant spared.actual.employer_shortfall.total == 0
+    invariant spared.recount.owed == spared.actual.worker_shortfall
+    invariant identical(spared.recount.cover, spared.actual.banked)
 
     is_cut = step.difference is :shortfall(_, :employer)
     with_cuts = cut.settle_week(step.difference, step.is_leaving)
@@ -38,6 +41,15 @@ internal fn used_hours_still_cover_time_off(
 
   var bank = Bank.new(limits), colleague = Ledger.new(Limits { ..limits, ceiling: other_ceiling })
   for step in history {
+    invariant bank.actual.limits == limits
+    invariant colleague.limits.pay_after_weeks == limits.pay_after_weeks
+    invariant colleague.employer_shortfall.total == 0
+    invariant bank.recount.owed <= colleague.worker_shortfall
+    invariant bank.recount.cover.total >= colleague.banked.total
+    invariant every weeks: Int {
+      bank.recount.cover.left_after(weeks) >= colleague.banked.left_after(weeks)
+    }
+
     outcome = bank.settle_week(step.difference, step.is_leaving)
     theirs: Difference = match step.difference {
       :surplus(minutes, asked_by) => :surplus(minutes - outcome.over_ceiling, asked_by)
@@ -60,6 +72,11 @@ internal fn final_pay_credits_recent_hours(limits: Limits, weeks: [Difference]) 
 
   var bank = Bank.new(limits), time_off = 0, recent_extra = 0
   for at, difference in weeks {
+    invariant bank.actual.limits == limits
+    invariant at == weeks.size
+      or bank.recount.owed - bank.recount.cover.left_after(weeks.size - 1 - at)
+        <= time_off - recent_extra
+
     weeks_left = weeks.size - 1 - at
     outcome = bank.settle_week(difference, is_leaving: weeks_left == 0)
     if difference is :shortfall(minutes, :worker) { time_off += minutes }
