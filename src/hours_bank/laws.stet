@@ -21,7 +21,7 @@ internal fn cuts_never_cost_pay(limits: Limits, history: [Step]) -> Bool {
     with_cuts = cut.settle_week(step.difference, step.is_leaving)
     without_cuts = spared.settle_week(if is_cut { :even } else { step.difference }, step.is_leaving)
     prove identical(cut.uncut, spared.uncut)
-    prove identical(spared.actual, spared.uncut)
+    prove identical(spared.actual, spared.uncut) by { cases step.difference }
     prove with_cuts.deducted <= without_cuts.deducted
     if with_cuts.deducted > without_cuts.deducted { return false }
   }
@@ -78,12 +78,20 @@ internal fn final_pay_credits_recent_hours(limits: Limits, weeks: [Difference]) 
         <= time_off - recent_extra
 
     weeks_left = weeks.size - 1 - at
+    prove bank.recount.owed - bank.recount.cover.left_after(weeks_left) <= time_off - recent_extra
     outcome = bank.settle_week(difference, is_leaving: weeks_left == 0)
     if difference is :shortfall(minutes, :worker) { time_off += minutes }
     if weeks_left <= limits.pay_after_weeks {
       recent_extra += difference.extra() - outcome.over_ceiling
     }
 
+    prove if weeks_left > 0 {
+      bank.recount.owed - bank.recount.cover.left_after(weeks_left - 1) <= time_off - recent_extra
+    } by {
+      cases difference
+    }
+
+    prove outcome.deducted <= max(time_off - recent_extra, 0) by { cases difference }
     if outcome.deducted > max(time_off - recent_extra, 0) { return false }
   }
 
@@ -100,7 +108,14 @@ internal fn forecast_comes_true(take bank: Bank) -> Bool {
     invariant bank.actual.banked.due_within(forecast.weeks_left - week) == 0
     invariant bank.actual.banked.due_within(forecast.weeks_left - week + 1) == forecast.minutes
 
-    if bank.settle_week(:even).overtime() > 0 { return false }
+    spec before = bank.actual.banked
+    outcome = bank.settle_week(:even)
+    prove outcome.overtime() == 0
+    prove bank.actual.banked.due_within(forecast.weeks_left - week - 1)
+      == before.due_within(forecast.weeks_left - week)
+    prove bank.actual.banked.due_within(forecast.weeks_left - week)
+      == before.due_within(forecast.weeks_left - week + 1)
+    if outcome.overtime() > 0 { return false }
   }
 
   bank.settle_week(:even).overtime() == forecast.minutes
