@@ -41,8 +41,6 @@ internal fn used_hours_still_cover_time_off(
 
   var bank = Bank.new(limits), colleague = Ledger.new(Limits { ..limits, ceiling: other_ceiling })
   for step in history {
-    invariant bank.actual.limits == limits
-    invariant colleague.limits.pay_after_weeks == limits.pay_after_weeks
     invariant colleague.employer_shortfall.total == 0
     invariant bank.recount.owed <= colleague.worker_shortfall
     invariant bank.recount.cover.total >= colleague.banked.total
@@ -87,11 +85,9 @@ internal fn final_pay_credits_recent_hours(limits: Limits, weeks: [Difference]) 
 
     prove if weeks_left > 0 {
       bank.recount.owed - bank.recount.cover.left_after(weeks_left - 1) <= time_off - recent_extra
-    } by {
-      cases difference
     }
 
-    prove outcome.deducted <= max(time_off - recent_extra, 0) by { cases difference }
+    prove outcome.deducted <= max(time_off - recent_extra, 0)
     if outcome.deducted > max(time_off - recent_extra, 0) { return false }
   }
 
