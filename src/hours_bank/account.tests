@@ -173,3 +173,19 @@ test "time off is spared if it would have been covered with no week cut" {
   expect account.outcome_on("07-20") == Outcome { paid_out: 10 * 60 }
   expect account.outcome_on("07-27") == Outcome { forgiven: 10 * 60 }
 }
+
+// README.md gives this limit.
+test "a short week can still change what goes over the ceiling, and so a deduction" {
+  is_cut = each(true, false)
+  account = season([
+    ("06-01", 50, :employer),
+    ("06-08", if is_cut { 30 } else { 40 }, :employer),
+    ("06-22", 50, :employer),
+    ("07-06", 50, :employer),
+    ("07-13", 30, :employer),
+    ("07-20", 50, :employer),
+    ("07-27", 20, :worker),
+  ])
+  expect account.outcome_on(if is_cut { "07-06" } else { "06-22" })?.over_ceiling == 10 * 60
+  expect account.outcome_on("07-27")?.deducted == if is_cut { 10 * 60 } else { 0 }
+}

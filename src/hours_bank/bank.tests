@@ -46,3 +46,20 @@ test "the next payout is what's left of the oldest surplus" {
   bank = bank_after([:surplus(30, :employer), :surplus(40, :employer), :shortfall(10, :worker)])
   expect bank.next_payout() == Expiry { minutes: 20, weeks_left: 0 }
 }
+
+test "used hours can cover more time off than the ceiling holds" {
+  var bank = bank_after([:shortfall(150, :employer), :surplus(150, :employer)])
+  expect bank.settle_week(:shortfall(160, :worker), is_leaving: true)
+    == Outcome { forgiven: 150, deducted: 10 }
+}
+
+test "a worker who returns has no cover, and no debt, from before they left" {
+  var bank = Bank.new(limits)
+  last_week = each(Difference.surplus(60, :employer), :shortfall(60, :worker))
+  _ = bank.settle_week(last_week, is_leaving: true)
+
+  // With no week cut, 50 of these minutes would have gone over the ceiling.
+  _ = bank.settle_week(:shortfall(150, :employer))
+  _ = bank.settle_week(:surplus(150, :employer))
+  expect bank.settle_week(:shortfall(160, :worker), is_leaving: true).deducted == 10
+}

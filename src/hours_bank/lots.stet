@@ -33,6 +33,7 @@ internal spec fn Lots.due_within(self, weeks: Int) -> Int {
   due_before(listed(@oldest_first), @week + weeks)
 }
 
+// The minutes that will still be there then.
 internal spec fn Lots.left_after(self, weeks: Int) -> Int { @total - @due_within(weeks) }
 
 spec fn listed(lots: Deque<Lot>) -> [Lot] { range_list(0, lots.size).map(i => lots[i]) }
