@@ -105,8 +105,8 @@ pub fn Model.balance(self) -> Balance {
   }
 }
 
-type Few = Int where 0 <= it <= 6
-type Change = Int where -5 <= it <= 5
+pub type Few = Int where 0 <= it <= 6
+pub type Change = Int where -5 <= it <= 5
 
 fn compare(limits: Limits, steps: [Step]) {
   var bank = Bank.new(limits), model = Model.new(limits)
