@@ -1,5 +1,7 @@
 // These tests run the real main on a simulated machine.
 import server/scenarios { CommandResult, run_command, write_file }
+import ./hours_bank/helpers { week }
+import ./hours_bank/staff { Staff, Summary }
 
 const contracts: [u8] = embed "../example/contracts.csv"
 const timesheet: [u8] = embed "../example/timesheet.csv"
@@ -54,6 +56,21 @@ test "a mistake in a file is named, and nothing is reported" with scenarios {
   })
 }
 
+test "a mistake in the contracts or the weeks is named with its worker" with scenarios {
+  (contract, row, message) = each(
+    ("Di,2026-06-08,2026-06-01,40", "", "Di: the contract from 2026-06-08 ends before it begins"),
+    ("Bo,2026-09-21,,40", "", "Bo: the contract from 2026-09-21 overlaps another"),
+    ("", "Bo,2026-09-28,40,", "Bo, week of 2026-09-28: no contract covers that week"),
+    ("", "Cy,2026-11-30,20,", "Cy, week of 2026-11-30: that week is already entered"),
+  )
+
+  with_example(() => {
+    write_file("contracts", concat([contracts, contract]))
+    write_file("timesheet", concat([timesheet, row]))
+    expect run() == CommandResult { exit_code: 1, stderr: "hours-bank: {message}\n" }
+  })
+}
+
 test "a missing file or a bad option exits with 2" with scenarios {
   with_example(() => {
     expect run_command("x timesheet {limits} --through 2026-11-30")
@@ -86,5 +103,79 @@ test "a reader that goes away ends the tool with 141" with scenarios {
     process = scenarios.start_command("contracts timesheet {limits} --through 2026-11-30")
     process.close_output()
     expect process.wait_for_exit(1m) == 141
+  })
+}
+
+fn clock(minutes: Int) -> Text {
+  if minutes < 0 {
+    "-" + clock(-minutes)
+  } else {
+    "{minutes / 60}:{minutes % 60 / 10}{minutes % 10}"
+  }
+}
+
+fn cells(amounts: [Int]) -> Text {
+  amounts.map(minutes => if minutes == 0 { "-" } else { clock(minutes) }).join(" ")
+}
+
+fn write_files(staff: Staff) {
+  contract_rows = staff.contracts().map(row => {
+    last = row.contract.last_week.map(last => "{last}") else ""
+    "{row.worker},{row.contract.first_week},{last},{clock(row.contract.weekly_minutes)}\n"
+  })
+
+  timesheet_rows = staff.timesheet().map(row => {
+    "{row.worker},{row.week},{clock(row.worked)},{row.asked_by?.name else ""}\n"
+  })
+
+  write_file("contracts", "worker,first_week,last_week,weekly_hours\n" + contract_rows.join(""))
+  write_file("timesheet", "worker,week,worked,asked_by\n" + timesheet_rows.join(""))
+}
+
+// The rows under the heading, with one space between their cells.
+fn printed_rows(staff: Staff, options: Str = "") -> List<Text> {
+  answer = run_command(
+    "contracts timesheet --through {week(staff.through)} --ceiling {clock(staff.ceiling)} "
+      + "--pay-after {staff.pay_after_weeks} --forgive-after {staff.forgive_after_weeks} {options}"
+  )
+
+  expect answer.exit_code == 0 and answer.stderr == ""
+  answer.stdout.lines()[1..].map(line => line.words().list().join(" "))
+}
+
+fn balance_row(summary: Summary) -> Text {
+  balance = summary.balance
+  open = cells([balance.banked, balance.employer_shortfall, balance.worker_shortfall])
+  payout = summary.next_payout.map(due => "{clock(due.minutes)} {due.week}") else "- -"
+  "{summary.worker} {open} {cells([summary.may_ask])} {payout}"
+}
+
+fn statement_rows(summary: Summary) -> List<Text> {
+  summary.entries.map(entry => {
+    change = match entry.difference {
+      :even => "- -"
+      :surplus(minutes, party) => "{party.name} +{clock(minutes)}"
+      :shortfall(minutes, party) => "{party.name} -{clock(minutes)}"
+    }
+
+    outcome = entry.outcome
+    settled = cells([
+      outcome.taken_off,
+      outcome.over_ceiling,
+      outcome.paid_out,
+      outcome.forgiven,
+      outcome.deducted,
+    ])
+    net = entry.balance.banked - entry.balance.employer_shortfall - entry.balance.worker_shortfall
+    "{summary.worker} {entry.week} {change} {settled} {clock(net)}"
+  })
+}
+
+test "both tables show what the model gives for a drawn staff" (staff: Staff) with scenarios {
+  summaries = staff.summaries()
+  scenarios.run(main, autostart: false, () => {
+    write_files(staff)
+    expect printed_rows(staff) == summaries.map(balance_row)
+    expect printed_rows(staff, "--statement") == summaries.flat_map(statement_rows)
   })
 }

@@ -29,3 +29,11 @@ test "$(tr -s ' ' < balances | grep -c ' 80:00 - - - 5:00 2036-09-22$')" = 1000
 # In each of the 11 summers, the other 10 weeks went straight to overtime.
 run --through 2036-09-15 --statement > statement
 test "$(tr -s ' ' < statement | grep -c ' employer +5:00 - 5:00 - - - 80:00$')" = 110000
+
+# A table that can't be written isn't passed off as complete.
+if [ -w /dev/full ]; then
+  status=0
+  run --through 2026-04-06 > /dev/full 2> errors || status=$?
+  test "$status" = 3
+  grep -q '^hours-bank: the output is incomplete' errors
+fi
