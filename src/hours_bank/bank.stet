@@ -51,6 +51,16 @@ pub fn Bank.settle_week(edit self, difference: Difference, is_leaving: Bool = fa
   claim if is_leaving { @balance() == Balance {} } else { result.deducted == 0 }
   claim @actual.limits == old @actual.limits
 
+  // Extra minutes make up any shortfall, the worker's own first, and short ones use the bank.
+  spec before = (old self).balance()
+  claim result.taken_off
+    == min(difference.extra(), before.worker_shortfall + before.employer_shortfall)
+      + min(difference.short(), before.banked)
+  claim if difference is not :shortfall(_, :worker) {
+    @actual.worker_shortfall + result.deducted
+      == max(before.worker_shortfall - difference.extra(), 0)
+  }
+
   // Only time off that the worker asked for can add to what they owe or are charged.
   claim @actual.worker_shortfall + result.deducted - old @actual.worker_shortfall
     <= if difference is :shortfall(minutes, :worker) { minutes } else { 0 }

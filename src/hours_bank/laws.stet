@@ -148,3 +148,46 @@ internal fn shortfall_ends_in_time(take bank: Bank, weeks: [Difference]) -> Bool
 
   waiting <= 0
 }
+
+// Until the first of these weeks reaches its deadline, none of their minutes is paid out. All that
+// can be paid is what was banked before them, less the time off since, which uses the oldest first.
+internal fn nothing_is_paid_early(take bank: Bank, weeks: [Difference]) -> Bool {
+  require weeks.size <= bank.actual.limits.pay_after_weeks
+  claim result
+
+  var older: Int = bank.balance().banked
+  for at, difference in weeks {
+    invariant bank.actual.limits == (old bank).actual.limits
+    invariant older == bank.actual.banked.due_within(bank.actual.limits.pay_after_weeks - at)
+
+    older = max(older - difference.short(), 0) - bank.settle_week(difference).paid_out
+    prove older == bank.actual.banked.due_within(bank.actual.limits.pay_after_weeks - at - 1)
+    prove older >= 0
+    if older < 0 { return false }
+  }
+
+  true
+}
+
+// Likewise, all that can be forgiven in them is the employer's shortfall from before them, less the
+// extra minutes since that the worker's own shortfall didn't take.
+internal fn nothing_is_forgiven_early(take bank: Bank, weeks: [Difference]) -> Bool {
+  require weeks.size <= bank.actual.limits.forgive_after_weeks
+  claim result
+
+  var older: Int = bank.balance().employer_shortfall
+  for at, difference in weeks {
+    invariant bank.actual.limits == (old bank).actual.limits
+    invariant older
+      == bank.actual.employer_shortfall.due_within(bank.actual.limits.forgive_after_weeks - at)
+
+    made_up = max(difference.extra() - bank.balance().worker_shortfall, 0)
+    older = max(older - made_up, 0) - bank.settle_week(difference).forgiven
+    prove older
+      == bank.actual.employer_shortfall.due_within(bank.actual.limits.forgive_after_weeks - at - 1)
+    prove older >= 0
+    if older < 0 { return false }
+  }
+
+  true
+}
