@@ -1,7 +1,8 @@
 // Rules about many weeks at once. Nothing calls this code, which is here to be proved.
 import ./bank { Bank }
 import ./ledger { Ledger }
-import ./terms { Difference, Limits, Minutes }
+import ./lots
+import ./terms { Difference, Limits, Minutes, Outcome }
 
 internal data Step { difference: Difference, is_leaving: Bool }
 
@@ -49,17 +50,66 @@ internal fn used_hours_still_cover_time_off(
     }
 
     outcome = bank.settle_week(step.difference, step.is_leaving)
-    theirs: Difference = match step.difference {
-      :surplus(minutes, asked_by) => :surplus(minutes - outcome.over_ceiling, asked_by)
-      :shortfall(minutes, :worker) => :shortfall(minutes, :worker)
-      :shortfall(_, :employer) | :even => :even
-    }
-
+    theirs = under_ceiling(step.difference, outcome)
     if outcome.deducted > colleague.settle_week(theirs, step.is_leaving).deducted { return false }
     if bank.balance().worker_shortfall > colleague.worker_shortfall { return false }
   }
 
   true
+}
+
+// No more time off is spared than the two counts call for. Each is a colleague who is never cut
+// short: one has the same ceiling, and the other has none, and leaves out what went over it. Time
+// off that the bank doesn't cover is owed in full, up to what either of them owes.
+internal fn no_more_is_spared_than_is_due(limits: Limits, history: [Step]) -> Bool {
+  claim result
+
+  var bank = Bank.new(limits), uncut = Ledger.new(limits)
+  var recount = Ledger.new(Limits { ..limits, ceiling: Size.largest() })
+  for step in history {
+    invariant identical(bank.uncut, uncut)
+    invariant recount.limits.ceiling == Size.largest() and recount.employer_shortfall.total == 0
+    invariant bank.recount.owed == recount.worker_shortfall
+    invariant bank.actual.limits == limits and recount.banked.lifetime == limits.pay_after_weeks
+    invariant bank.recount.cover.is_like(recount.banked)
+
+    spec cover = bank.recount.cover
+    spec banked = recount.banked
+    spec added = max(min(step.difference.extra(), bank.room()) - bank.recount.owed, 0)
+    before = bank.balance()
+    outcome = bank.settle_week(step.difference, step.is_leaving)
+    is_cut = step.difference is :shortfall(_, :employer)
+    if_uncut = uncut.settle_week(if is_cut { :even } else { step.difference }, step.is_leaving)
+    recounted = recount.settle_week(under_ceiling(step.difference, outcome), step.is_leaving)
+    prove identical(bank.uncut, uncut) by { cases step.difference }
+    prove recounted.over_ceiling == 0
+    prove bank.recount.owed == recount.worker_shortfall by { cases step.difference }
+    prove bank.recount.cover.total == recount.banked.total by { cases step.difference }
+    prove bank.recount.cover.follows(cover, added)
+    prove recount.banked.follows(banked, added)
+    proof lots.stay_alike(cover, bank.recount.cover, banked, recount.banked, added)
+
+    :shortfall(time_off, :worker) = step.difference else continue
+    in_full = before.worker_shortfall + max(time_off - before.banked, 0)
+    most =
+      min(uncut.worker_shortfall + if_uncut.deducted, recount.worker_shortfall + recounted.deducted)
+    prove bank.balance().worker_shortfall + outcome.deducted == min(in_full, most) by {
+      cases step.is_leaving
+    }
+
+    if bank.balance().worker_shortfall + outcome.deducted != min(in_full, most) { return false }
+  }
+
+  true
+}
+
+// The week without the employer's cut, or the minutes that went over the ceiling.
+fn under_ceiling(difference: Difference, outcome: Outcome) -> Difference {
+  match difference {
+    :surplus(minutes, asked_by) => :surplus(minutes - outcome.over_ceiling, asked_by)
+    :shortfall(minutes, :worker) => :shortfall(minutes, :worker)
+    :shortfall(_, :employer) | :even => :even
+  }
 }
 
 // The worker leaves in the last of these weeks. Whichever were cut short, final pay loses at most

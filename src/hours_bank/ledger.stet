@@ -47,6 +47,10 @@ internal fn Ledger.settle_week(
       + result.taken_off
       + result.forgiven
       + result.deducted
+  claim @banked.follows(
+    old @banked,
+    max(difference.extra() - result.taken_off - result.over_ceiling, 0),
+  )
 
   var outcome = match difference {
     :even => Outcome {}

@@ -36,6 +36,33 @@ internal spec fn Lots.due_within(self, weeks: Int) -> Int {
 // The minutes that will still be there then.
 internal spec fn Lots.left_after(self, weeks: Int) -> Int { @total - @due_within(weeks) }
 
+// These are the lots `before`, a week later and with `added` new minutes. Whatever left meanwhile
+// was the oldest, and the rest have kept their deadlines.
+internal spec fn Lots.follows(self, before: Lots, added: Int) -> Bool {
+  @lifetime == before.lifetime and @left_after(@lifetime) == 0 and every weeks in 0..@lifetime {
+    @left_after(weeks) == min(@total, before.left_after(weeks + 1) + added)
+  }
+}
+
+// Both have as many minutes for each deadline.
+internal spec fn Lots.is_like(self, other: Lots) -> Bool {
+  @lifetime == other.lifetime
+    and @total == other.total
+    and every weeks: Int { @due_within(weeks) == other.due_within(weeks) }
+}
+
+internal proof fn stay_alike(
+  one: Lots,
+  one_later: Lots,
+  other: Lots,
+  other_later: Lots,
+  added: Int,
+) {
+  require one.is_like(other) and one_later.total == other_later.total
+  require one_later.follows(one, added) and other_later.follows(other, added)
+  claim one_later.is_like(other_later)
+}
+
 spec fn listed(lots: Deque<Lot>) -> [Lot] { range_list(0, lots.size).map(i => lots[i]) }
 
 spec fn due_before(lots: [Lot], week: Int) -> Int {

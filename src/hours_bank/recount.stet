@@ -20,6 +20,7 @@ internal fn Recount.settle_week(
   is_leaving: Bool,
 ) -> Minutes {
   require room >= 0
+  claim @cover.follows(old @cover, max(min(difference.extra(), room) - old @owed, 0))
 
   match difference {
     :surplus(minutes, _) => {
