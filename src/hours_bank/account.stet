@@ -1,6 +1,7 @@
 // One worker's bank on the calendar, with a record of what happened in it.
 import ./bank { Bank }
 import ./contracts { Employment }
+import ./replay
 import ./terms { Balance, Difference, Limits, Minutes, Outcome, Party }
 import ./week { Week, WeekMinutes, minutes_in_a_week }
 
@@ -10,13 +11,33 @@ pub data Entry { week: Week, difference: Difference, outcome: Outcome, balance: 
 // Banked minutes that have to be paid when the week ends.
 pub data Payout { week: Week, minutes: Minutes }
 
-// Every week before `coming_week` is settled.
+// Every week before `coming_week` is settled. `weeks` has an entry for each, even a quiet one.
 pub type Account {
   pub readonly employment: Employment,
   pub readonly bank: Bank,
   pub readonly coming_week: Week,
   pub readonly entries: List<Entry> = [],
+  internal readonly weeks: ProofOnly<List<Entry>> = proof_only([]),
 }
+  // The bank has been through each week since the first contract began, once and in order, and the
+  // entries are what it decided.
+  claim @coming_week.number == @employment.in_order[0].first_week.number + @weeks.size
+  claim every at, entry in @weeks {
+    entry.week.number == @employment.in_order[0].first_week.number + at
+  }
+  claim identical(replay.bank_after(@weeks, @employment, @bank.actual.limits), some(@bank))
+  claim @entries
+    == @weeks.filter(entry => entry.difference is not :even or entry.outcome != (Outcome {}))
+
+  // Pay is deducted only when a contract ends and no other follows, and then nothing stays open.
+  claim every entry in @weeks {
+    if @employment.breaks_after(entry.week.number) {
+      entry.balance == Balance {}
+    } else {
+      entry.outcome.deducted == 0
+    }
+  }
+
   // Every extra minute is still banked, taken off or paid, and only one of these.
   claim @entries.sum(entry => entry.difference.extra())
     == @bank.actual.banked.total
@@ -32,6 +53,10 @@ pub type Account {
       + @entries.sum(entry => entry.outcome.forgiven)
       + @entries.sum(entry => entry.outcome.deducted)
 
+  claim every method {
+    identical(@employment, old @employment) and @bank.actual.limits == old @bank.actual.limits
+  }
+
 pub table Refusal | message: Str {
   already_settled | "that week is already entered"
   no_contract     | "no contract covers that week"
@@ -40,6 +65,7 @@ pub table Refusal | message: Str {
 
 pub fn Account.new(take employment: Employment, limits: Limits) -> Account {
   claim result.bank.actual.limits == limits and result.entries.is_empty()
+  claim identical(result.employment, employment) and result.weeks.size == 0
 
   Account { coming_week: employment.first_week(), employment, bank: Bank.new(limits) }
 }
@@ -58,6 +84,13 @@ pub fn Account.record(edit self, week: Week, worked: WeekMinutes, asked_by: Part
       and @short() == (old self).short() + max(agreed - worked, 0)
   }
 
+  // The difference goes to that week and to whoever asked, and no other week gets one.
+  claim if succeeds {
+    @coming_week.number == week.number + 1 and @shows(week, worked, asked_by) and every other: Int {
+      other == week.number or @difference_in(other) == (old self).difference_in(other)
+    }
+  }
+
   contracted = @employment.minutes_in(week) else fail :no_contract
   if week < @coming_week { fail :already_settled }
   difference = compare(worked, contracted, asked_by)
@@ -66,7 +99,12 @@ pub fn Account.record(edit self, week: Week, worked: WeekMinutes, asked_by: Part
 }
 
 // Settles the weeks up to and including this one, as if they were worked to contract.
-pub fn Account.settle_through(edit self, week: Week) { @settle_before(week.plus(1)) }
+pub fn Account.settle_through(edit self, week: Week) {
+  claim @coming_week.number == max(old @coming_week.number, week.number + 1)
+  claim every number: Int { @difference_in(number) == (old self).difference_in(number) }
+
+  @settle_before(week.plus(1))
+}
 
 pub fn Account.balance(self) -> Balance { @bank.balance() }
 
@@ -91,6 +129,24 @@ pub fn Account.may_ask(self) -> Int {
   min(@bank.room(), minutes_in_a_week - contracted)
 }
 
+// A week that isn't settled has no difference.
+internal spec fn Account.difference_in(self, number: Int) -> Difference {
+  @weeks.get(number - @employment.in_order[0].first_week.number)?.difference else :even
+}
+
+// A contract covers the week, and the account has just what was worked beyond it or short of it.
+internal spec fn Account.shows(self, week: Week, worked: Int, asked_by: Party?) -> Bool {
+  any contract in @employment.in_order {
+    contract.covers(week.number) and match @difference_in(week.number) {
+      :even => worked == contract.weekly_minutes
+      :surplus(minutes, party) =>
+        minutes > 0 and worked == contract.weekly_minutes + minutes and asked_by == party
+      :shortfall(minutes, party) =>
+        minutes > 0 and worked == contract.weekly_minutes - minutes and asked_by == party
+    }
+  }
+}
+
 spec fn Account.extra(self) -> Int { @entries.sum(entry => entry.difference.extra()) }
 spec fn Account.short(self) -> Int { @entries.sum(entry => entry.difference.short()) }
 
@@ -109,16 +165,25 @@ fn compare(worked: WeekMinutes, contracted: WeekMinutes, asked_by: Party?) -> Di
 fn Account.settle_before(edit self, week: Week) {
   claim @coming_week.number == max(old @coming_week.number, week.number)
   claim @extra() == (old self).extra() and @short() == (old self).short()
+  claim every number: Int { @difference_in(number) == (old self).difference_in(number) }
 
   while @coming_week < week { @settle_coming_week(:even) }
 }
 
 fn Account.settle_coming_week(edit self, difference: Difference) {
-  week = @coming_week
-  outcome = @bank.settle_week(difference, @employment.leaves_in(week))
-  if difference is not :even or outcome != (Outcome {}) {
-    @entries.push(Entry { week, difference, outcome, balance: @bank.balance() })
+  claim every number: Int {
+    @difference_in(number)
+      == if number == old @coming_week.number {
+        difference
+      } else {
+        (old self).difference_in(number)
+      }
   }
 
+  week = @coming_week
+  outcome = @bank.settle_week(difference, @employment.leaves_in(week))
+  entry = Entry { week, difference, outcome, balance: @bank.balance() }
+  if difference is not :even or outcome != (Outcome {}) { @entries.push(entry) }
+  @weeks = proof_only(@weeks + [entry])
   @coming_week = week.plus(1)
 }
