@@ -102,6 +102,7 @@ pub fn Account.record(edit self, week: Week, worked: WeekMinutes, asked_by: Part
 pub fn Account.settle_through(edit self, week: Week) {
   claim @coming_week.number == max(old @coming_week.number, week.number + 1)
   claim every number: Int { @difference_in(number) == (old self).difference_in(number) }
+  claim @keeps_forecast(old self)
 
   @settle_before(week.plus(1))
 }
@@ -111,6 +112,7 @@ pub fn Account.balance(self) -> Balance { @bank.balance() }
 // What will be paid next, for its age or because the worker leaves, if they work to contract.
 pub fn Account.next_payout(self) -> Payout? {
   claim (result is none) == (@balance().banked == 0)
+  claim if result is some(payout) { @is_heading_for(payout) }
 
   oldest = try @bank.next_payout()
   due = @coming_week.plus(oldest.weeks_left)
@@ -147,6 +149,42 @@ internal spec fn Account.shows(self, week: Week, worked: Int, asked_by: Party?) 
   }
 }
 
+// Nothing falls due before the payout's week, for its age or by leaving, and just its minutes do
+// then.
+spec fn Account.is_heading_for(self, payout: Payout) -> Bool {
+  banked = @bank.actual.banked
+  weeks_left = payout.week.number - @coming_week.number
+  weeks_left >= 0
+    and payout.minutes > 0
+    and banked.due_within(weeks_left) == 0
+    and every number in @coming_week.number..payout.week.number {
+      not @employment.breaks_after(number)
+    }
+    and payout.minutes
+      == if @employment.breaks_after(payout.week.number) {
+        banked.total
+      } else {
+        banked.due_within(weeks_left + 1)
+      }
+}
+
+// Since `before`, nothing was paid until the week of its next payout, and then just that.
+spec fn Account.keeps_forecast(self, before: Account) -> Bool {
+  every payout: Payout {
+    if before.is_heading_for(payout) and @coming_week.number <= payout.week.number + 1 {
+      if @coming_week <= payout.week {
+        @is_heading_for(payout) and @overtime() == before.overtime()
+      } else {
+        @overtime() == before.overtime() + payout.minutes
+      }
+    }
+  }
+}
+
+internal spec fn Account.overtime(self) -> Int {
+  @entries.sum(entry => entry.outcome.over_ceiling + entry.outcome.paid_out)
+}
+
 spec fn Account.extra(self) -> Int { @entries.sum(entry => entry.difference.extra()) }
 spec fn Account.short(self) -> Int { @entries.sum(entry => entry.difference.short()) }
 
@@ -166,11 +204,21 @@ fn Account.settle_before(edit self, week: Week) {
   claim @coming_week.number == max(old @coming_week.number, week.number)
   claim @extra() == (old self).extra() and @short() == (old self).short()
   claim every number: Int { @difference_in(number) == (old self).difference_in(number) }
+  claim @keeps_forecast(old self)
+  claim if week <= old @coming_week { identical(self, old self) }
 
-  while @coming_week < week { @settle_coming_week(:even) }
+  while @coming_week < week {
+    invariant @extra() == (old self).extra() and @short() == (old self).short()
+    invariant @keeps_forecast(old self)
+    invariant @coming_week >= old @coming_week
+
+    @settle_coming_week(:even)
+  }
 }
 
 fn Account.settle_coming_week(edit self, difference: Difference) {
+  claim @extra() == (old self).extra() + difference.extra()
+  claim @short() == (old self).short() + difference.short()
   claim every number: Int {
     @difference_in(number)
       == if number == old @coming_week.number {
@@ -180,10 +228,26 @@ fn Account.settle_coming_week(edit self, difference: Difference) {
       }
   }
 
+  claim if difference is :even { @keeps_forecast(old self) }
+
   week = @coming_week
   outcome = @bank.settle_week(difference, @employment.leaves_in(week))
   entry = Entry { week, difference, outcome, balance: @bank.balance() }
   if difference is not :even or outcome != (Outcome {}) { @entries.push(entry) }
   @weeks = proof_only(@weeks + [entry])
   @coming_week = week.plus(1)
+
+  spec banked = old @bank.actual.banked
+  prove @overtime() == (old self).overtime() + outcome.over_ceiling + outcome.paid_out
+  prove if difference is :even {
+    outcome.over_ceiling == 0
+      and outcome.paid_out
+        == if @employment.breaks_after(week.number) { banked.total } else { banked.due_within(1) }
+  }
+
+  prove every weeks: Int {
+    if difference is :even and weeks >= 0 and not @employment.breaks_after(week.number) {
+      @bank.actual.banked.due_within(weeks) == banked.due_within(weeks + 1) - outcome.paid_out
+    }
+  }
 }

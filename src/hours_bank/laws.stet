@@ -167,6 +167,33 @@ internal fn forecast_comes_true(take bank: Bank) -> Bool {
   bank.settle_week(:even).overtime() == forecast.minutes
 }
 
+// Working extra meanwhile changes neither the week of that payout nor its size.
+internal fn extra_hours_leave_the_forecast_true(take bank: Bank, weeks: [Difference]) -> Bool {
+  require weeks.all(difference => difference is not :shortfall(_, _))
+  claim result
+
+  forecast = bank.next_payout() else return true
+  for at, difference in weeks.first_items(forecast.weeks_left + 1) {
+    invariant at > forecast.weeks_left
+      or (bank.actual.banked.due_within(forecast.weeks_left - at) == 0
+        and bank.actual.banked.due_within(forecast.weeks_left - at + 1) == forecast.minutes
+        and forecast.weeks_left - at < bank.actual.limits.pay_after_weeks)
+
+    spec before = bank.actual.banked
+    paid = bank.settle_week(difference).paid_out
+    prove paid == before.due_within(1)
+    prove if at < forecast.weeks_left {
+      bank.actual.banked.due_within(forecast.weeks_left - at - 1) == 0
+        and bank.actual.banked.due_within(forecast.weeks_left - at) == forecast.minutes
+    }
+
+    prove paid == if at == forecast.weeks_left { forecast.minutes } else { 0 }
+    if paid != (if at == forecast.weeks_left { forecast.minutes } else { 0 }) { return false }
+  }
+
+  true
+}
+
 // Whatever happens meanwhile, all that's banked now has been taken off or paid by the deadline.
 internal fn surplus_leaves_in_time(take bank: Bank, weeks: [Difference]) -> Bool {
   require weeks.size == bank.actual.limits.pay_after_weeks
