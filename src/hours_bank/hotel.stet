@@ -31,6 +31,10 @@ pub fn settle(
   limits: Limits,
   through: Week,
 ) -> Map<Text, Account> fails Problem {
+  claim succeeds
+    == (have_no_clash(contracts)
+      and can_enter(timesheet.filter(row => row.week <= through), contracts))
+
   // Each account has its worker's contracts and the hotel's limits, and is settled up to date.
   claim if succeeds {
     every worker, account in result {
@@ -59,28 +63,39 @@ pub fn settle(
   var accounts = open_accounts(contracts, limits)
   var rows = timesheet.filter(row => row.week <= through)
   rows.sort_by_int(row => row.week.number)
-  for at, row in rows {
-    invariant every worker, account in accounts {
-      is_opened_from(account, contracts_of(contracts, worker), limits)
+  prove can_enter(timesheet.filter(row => row.week <= through), contracts)
+    == can_enter(rows, contracts)
+  prove every row in rows {
+    is_under(row, contracts_of(contracts, row.worker)) == fits(row, accounts)
+  } by {
+    if accounts.get(row.worker) is some(account) {
+      permutation_has_same_items(account.employment.in_order, contracts_of(contracts, row.worker))
     }
+  }
 
-    invariant every held in contracts { accounts.has(held.worker) }
-    invariant every _, account in accounts {
-      account.weeks.size == 0 or account.coming_week.number <= through.number + 1
-    }
+  enter_rows(edit accounts, rows)
 
-    invariant every done in rows[..at] { is_entered(done, accounts) }
-    invariant every worker, account in accounts { has_only(account, worker, timesheet) }
+  prove every worker, account in accounts { has_only(account, worker, timesheet) }
+  prove every worker, account in accounts {
+    is_opened_from(account, contracts_of(contracts, worker), limits)
+  }
 
-    edit account =
-      accounts.get(row.worker) else fail :refused_week(row.worker, row.week, :no_contract)
-    account.record(row.week, row.worked, row.asked_by) catch reason {
-      fail :refused_week(row.worker, row.week, reason)
-    }
+  prove every _, account in accounts {
+    account.weeks.size == 0 or account.coming_week.number <= through.number + 1
   }
 
   prove every row in timesheet {
     if row.week <= through { is_entered(row, accounts) }
+  }
+
+  prove every row in contracts {
+    accounts.get(row.worker) is some(account)
+      and account.employment.in_order[0].first_week <= row.contract.first_week
+  } by {
+    prove contracts_of(contracts, row.worker).has(row.contract)
+    if accounts.get(row.worker) is some(account) {
+      permutation_has_same_items(account.employment.in_order, contracts_of(contracts, row.worker))
+    }
   }
 
   accounts.retain((_, account) => account.employment.first_week() <= through.plus(1))
@@ -89,6 +104,7 @@ pub fn settle(
   }
 
   for _, edit account in accounts {
+    invariant every worker, other in accounts { has_only(other, worker, timesheet) }
     invariant every row in timesheet {
       if row.week <= through { is_entered(row, accounts) }
     }
@@ -100,6 +116,7 @@ pub fn settle(
 }
 
 fn open_accounts(contracts: [StaffContract], limits: Limits) -> Map<Text, Account> fails Problem {
+  claim succeeds == have_no_clash(contracts)
   claim if succeeds {
     every row in contracts { result.has(row.worker) }
   }
@@ -128,8 +145,80 @@ fn open_accounts(contracts: [StaffContract], limits: Limits) -> Map<Text, Accoun
   accounts
 }
 
+fn enter_rows(edit accounts: Map<Text, Account>, rows: [WorkedWeek]) fails Problem {
+  proved require every j in 0..rows.size {
+    every i in 0..j { rows[i].week <= rows[j].week }
+  }
+
+  proved require every _, account in accounts { account.weeks.size == 0 }
+  claim succeeds == (has_no_repeat(rows) and every row in rows { fits(row, old accounts) })
+  claim if succeeds { are_filled(accounts, old accounts, rows) }
+
+  for at, row in rows {
+    invariant has_no_repeat(rows[..at])
+    invariant every done in rows[..at] { fits(done, old accounts) }
+    invariant are_filled(accounts, old accounts, rows[..at])
+
+    prove fits(row, accounts) == fits(row, old accounts)
+    edit account =
+      accounts.get(row.worker) else fail :refused_week(row.worker, row.week, :no_contract)
+    account.record(row.week, row.worked, row.asked_by) catch reason {
+      fail :refused_week(row.worker, row.week, reason)
+    }
+  }
+}
+
+// These are the accounts that were `opened`, with just these rows entered.
+spec fn are_filled(
+  accounts: Map<Text, Account>,
+  opened: Map<Text, Account>,
+  rows: [WorkedWeek],
+) -> Bool {
+  every worker, _ in opened { accounts.has(worker) }
+    and every worker, account in accounts {
+      opened.get(worker) is some(fresh)
+        and identical(account.employment, fresh.employment)
+        and account.bank.actual.limits == fresh.bank.actual.limits
+    }
+    and every row in rows { is_entered(row, accounts) }
+    and every worker, account in accounts { has_only(account, worker, rows) }
+    and every worker, account in accounts {
+      account.weeks.size == 0 or any row in rows {
+        row.worker == worker and row.week.number + 1 == account.coming_week.number
+      }
+    }
+}
+
+spec fn fits(row: WorkedWeek, accounts: Map<Text, Account>) -> Bool {
+  accounts.get(row.worker) is some(account) and is_under(row, account.employment.in_order)
+}
+
+spec fn has_no_repeat(rows: [WorkedWeek]) -> Bool {
+  every j in 0..rows.size {
+    every i in 0..j {
+      rows[i].worker != rows[j].worker or rows[i].week != rows[j].week
+    }
+  }
+}
+
+spec fn is_under(row: WorkedWeek, contracts: [Contract]) -> Bool {
+  any contract in contracts {
+    contract.covers(row.week.number)
+      and (row.worked == contract.weekly_minutes or row.asked_by is not none)
+  }
+}
+
 spec fn contracts_of(contracts: [StaffContract], worker: Str) -> [Contract] {
   contracts.filter(row => row.worker == worker).map(row => row.contract)
+}
+
+spec fn have_no_clash(contracts: [StaffContract]) -> Bool {
+  every row in contracts { are_consistent(contracts_of(contracts, row.worker)) }
+}
+
+// Each row has a contract, says who asked if it differs from that, and has its week to itself.
+spec fn can_enter(rows: [WorkedWeek], contracts: [StaffContract]) -> Bool {
+  has_no_repeat(rows) and every row in rows { is_under(row, contracts_of(contracts, row.worker)) }
 }
 
 spec fn is_opened_from(account: Account, contracts: [Contract], limits: Limits) -> Bool {
