@@ -1,5 +1,10 @@
 // Rules about what an account reports. Nothing calls this code, which is here to be proved.
-import ./account { Account }
+import ./account { Account, Entry }
+import ./bank { Bank }
+import ./contracts { Employment }
+import ./lots
+import ./replay { bank_after, settled }
+import ./terms { Difference, Limits }
 import ./week { Week, WeekMinutes }
 
 // If the worker keeps to their contracts, nothing is paid before the week that the report gives,
@@ -29,4 +34,110 @@ internal fn may_ask_is_exact(take account: Account, worked: WeekMinutes) -> Proo
       and account.entries.sum(entry => entry.outcome.over_ceiling) - before
         == max(worked - contracted - may_ask, 0)
   )
+}
+
+// Two colleagues have the same contracts and work the same weeks, except that the employer never
+// cuts the second one's short. In no week does the first one's account deduct more.
+pub proof fn cuts_never_cost_pay_in_an_account(cut: Account, spared: Account) {
+  require identical(cut.employment, spared.employment) and cut.coming_week == spared.coming_week
+  require cut.bank.actual.limits == spared.bank.actual.limits
+  require every number: Int {
+    is_without_cut(spared.difference_in(number), cut.difference_in(number))
+  }
+
+  claim every at, entry in cut.weeks { entry.outcome.deducted <= spared.weeks[at].outcome.deducted }
+
+  prove every at, entry in cut.weeks {
+    cut.difference_in(entry.week.number) == entry.difference
+      and spared.difference_in(entry.week.number) == spared.weeks[at].difference
+  }
+
+  runs_keep_step(cut.weeks, spared.weeks, cut.employment, cut.bank.actual.limits)
+}
+
+spec fn is_without_cut(spared: Difference, cut: Difference) -> Bool {
+  if cut is :shortfall(_, :employer) { spared is :even } else { spared == cut }
+}
+
+// All of the second bank's counts are the first one's uncut count.
+spec fn are_in_step(cut: Bank, spared: Bank) -> Bool {
+  identical(cut.uncut, spared.uncut)
+    and spared.actual.limits == spared.uncut.limits
+    and spared.uncut.employer_shortfall.total == 0
+    and spared.actual.worker_shortfall == spared.uncut.worker_shortfall
+    and spared.actual.banked.is_like(spared.uncut.banked)
+    and spared.actual.employer_shortfall.total == 0
+    and spared.recount.owed == spared.actual.worker_shortfall
+    and spared.recount.cover.is_like(spared.actual.banked)
+}
+
+proof fn runs_keep_step(cut: [Entry], spared: [Entry], employment: Employment, limits: Limits) {
+  require cut.size == spared.size
+  require every at, entry in cut {
+    entry.week == spared[at].week and is_without_cut(spared[at].difference, entry.difference)
+  }
+
+  require bank_after(cut, employment, limits) is not none
+    and bank_after(spared, employment, limits) is not none
+  claim bank_after(cut, employment, limits) is some(one)
+    and bank_after(spared, employment, limits) is some(other)
+    and are_in_step(one, other)
+  claim every at, entry in cut { entry.outcome.deducted <= spared[at].outcome.deducted }
+
+  if cut.size > 0 {
+    last = cut.size - 1
+    runs_keep_step(cut[..last], spared[..last], employment, limits)
+    if bank_after(cut[..last], employment, limits) is some(one)
+        and bank_after(spared[..last], employment, limits) is some(other) {
+      week_keeps_step(
+        one,
+        other,
+        cut[last].difference,
+        spared[last].difference,
+        employment.breaks_after(cut[last].week.number),
+      )
+    }
+  }
+}
+
+proof fn week_keeps_step(
+  cut: Bank,
+  spared: Bank,
+  worked: Difference,
+  uncut: Difference,
+  is_leaving: Bool,
+) {
+  require are_in_step(cut, spared) and is_without_cut(uncut, worked)
+  claim if settled(cut, worked, is_leaving) is some(one)
+      and settled(spared, uncut, is_leaving) is some(other) {
+    are_in_step(one.0, other.0) and one.1.deducted <= other.1.deducted
+  }
+
+  if settled(cut, worked, is_leaving) is some(one)
+      and settled(spared, uncut, is_leaving) is some(other) {
+    prove identical(one.0.uncut, other.0.uncut)
+    later = other.0
+    repaid = min(uncut.extra(), spared.actual.worker_shortfall)
+    added = min(uncut.extra() - repaid, spared.actual.limits.ceiling - spared.actual.banked.total)
+    prove later.actual.employer_shortfall.total == 0 by { cases uncut }
+    prove later.uncut.employer_shortfall.total == 0 by { cases uncut }
+    prove later.actual.worker_shortfall == later.uncut.worker_shortfall by { cases uncut }
+    prove later.actual.worker_shortfall == later.recount.owed by { cases uncut }
+    kept = if is_leaving { 0 } else { spared.actual.banked.kept(uncut.short(), added) }
+    prove spared.uncut.banked.left_after(1) == spared.actual.banked.left_after(1)
+    prove spared.recount.cover.left_after(1) == spared.actual.banked.left_after(1)
+    prove later.actual.banked.total == kept
+    prove later.uncut.banked.total == kept by { cases uncut }
+    prove later.recount.cover.total == kept by { cases uncut }
+    prove later.actual.banked.follows(spared.actual.banked, added) by { cases uncut }
+    prove later.uncut.banked.follows(spared.uncut.banked, added) by { cases uncut }
+    prove later.recount.cover.follows(spared.recount.cover, added) by { cases uncut }
+    lots.stay_alike(
+      spared.actual.banked, later.actual.banked, spared.uncut.banked, later.uncut.banked, added,
+    )
+    lots.stay_alike(
+      spared.recount.cover, later.recount.cover, spared.actual.banked, later.actual.banked, added,
+    )
+    prove one.1.deducted <= other.1.deducted
+  }
 }

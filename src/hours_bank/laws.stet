@@ -75,16 +75,23 @@ internal fn no_more_is_spared_than_is_due(limits: Limits, history: [Step]) -> Bo
 
     spec cover = bank.recount.cover
     spec banked = recount.banked
-    spec added = max(min(step.difference.extra(), bank.room()) - bank.recount.owed, 0)
+    spec room = bank.room()
+    spec added = max(min(step.difference.extra(), room) - bank.recount.owed, 0)
     before = bank.balance()
     outcome = bank.settle_week(step.difference, step.is_leaving)
     is_cut = step.difference is :shortfall(_, :employer)
     if_uncut = uncut.settle_week(if is_cut { :even } else { step.difference }, step.is_leaving)
     recounted = recount.settle_week(under_ceiling(step.difference, outcome), step.is_leaving)
     prove identical(bank.uncut, uncut) by { cases step.difference }
-    prove recounted.over_ceiling == 0
+    prove cover.total + added <= Size.largest() by { cases step.difference }
+    prove under_ceiling(step.difference, outcome).extra() == min(step.difference.extra(), room)
+    prove recounted.over_ceiling == 0 by { cases step.difference }
     prove bank.recount.owed == recount.worker_shortfall by { cases step.difference }
-    prove bank.recount.cover.total == recount.banked.total by { cases step.difference }
+    prove cover.left_after(1) == banked.left_after(1)
+    spec own = if is_cut { 0 } else { step.difference.short() }
+    spec kept = if step.is_leaving { 0 } else { cover.kept(own, added) }
+    prove bank.recount.cover.total == kept by { cases step.difference }
+    prove recount.banked.total == kept by { cases step.difference }
     prove bank.recount.cover.follows(cover, added)
     prove recount.banked.follows(banked, added)
     proof lots.stay_alike(cover, bank.recount.cover, banked, recount.banked, added)

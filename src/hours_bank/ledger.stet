@@ -47,10 +47,13 @@ internal fn Ledger.settle_week(
       + result.taken_off
       + result.forgiven
       + result.deducted
-  claim @banked.follows(
-    old @banked,
-    max(difference.extra() - result.taken_off - result.over_ceiling, 0),
-  )
+
+  // Extra minutes are banked if no shortfall takes them and they fit under the ceiling.
+  spec spare = max(difference.extra() - old @worker_shortfall - old @employer_shortfall.total, 0)
+  spec deposit = min(spare, old @limits.ceiling - old @banked.total)
+  claim @banked.follows(old @banked, deposit)
+  claim @banked.total
+    == if is_leaving { 0 } else { (old @banked).kept(difference.short(), deposit) }
 
   var outcome = match difference {
     :even => Outcome {}

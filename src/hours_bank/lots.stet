@@ -44,6 +44,12 @@ internal spec fn Lots.follows(self, before: Lots, added: Int) -> Bool {
   }
 }
 
+// What's left when the week ends, if up to `wanted` minutes are drawn in it, and then `added`
+// added.
+internal spec fn Lots.kept(self, wanted: Int, added: Int) -> Int {
+  if @lifetime == 0 { 0 } else { min(max(@total - wanted, 0), @left_after(1)) + added }
+}
+
 // Both have as many minutes for each deadline.
 internal spec fn Lots.is_like(self, other: Lots) -> Bool {
   @lifetime == other.lifetime

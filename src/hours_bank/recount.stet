@@ -20,7 +20,12 @@ internal fn Recount.settle_week(
   is_leaving: Bool,
 ) -> Minutes {
   require room >= 0
-  claim @cover.follows(old @cover, max(min(difference.extra(), room) - old @owed, 0))
+
+  spec added = max(min(difference.extra(), room) - old @owed, 0)
+  spec time_off = if difference is :shortfall(minutes, :worker) { minutes } else { 0 }
+  claim old @cover.total + added <= Size.largest()
+  claim @cover.follows(old @cover, added)
+  claim @cover.total == if is_leaving { 0 } else { (old @cover).kept(time_off, added) }
 
   match difference {
     :surplus(minutes, _) => {
