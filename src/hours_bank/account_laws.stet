@@ -47,11 +47,6 @@ pub proof fn cuts_never_cost_pay_in_an_account(cut: Account, spared: Account) {
 
   claim every at, entry in cut.weeks { entry.outcome.deducted <= spared.weeks[at].outcome.deducted }
 
-  prove every at, entry in cut.weeks {
-    cut.difference_in(entry.week.number) == entry.difference
-      and spared.difference_in(entry.week.number) == spared.weeks[at].difference
-  }
-
   runs_keep_step(cut.weeks, spared.weeks, cut.employment, cut.bank.actual.limits)
 }
 
@@ -119,19 +114,15 @@ proof fn week_keeps_step(
     later = other.0
     repaid = min(uncut.extra(), spared.actual.worker_shortfall)
     added = min(uncut.extra() - repaid, spared.actual.limits.ceiling - spared.actual.banked.total)
-    prove later.actual.employer_shortfall.total == 0 by { cases uncut }
-    prove later.uncut.employer_shortfall.total == 0 by { cases uncut }
-    prove later.actual.worker_shortfall == later.uncut.worker_shortfall by { cases uncut }
-    prove later.actual.worker_shortfall == later.recount.owed by { cases uncut }
+    prove later.actual.employer_shortfall.total == 0
+    prove later.uncut.employer_shortfall.total == 0
+    prove later.actual.worker_shortfall == later.uncut.worker_shortfall
+    prove later.actual.worker_shortfall == later.recount.owed
     kept = if is_leaving { 0 } else { spared.actual.banked.kept(uncut.short(), added) }
-    prove spared.uncut.banked.left_after(1) == spared.actual.banked.left_after(1)
     prove spared.recount.cover.left_after(1) == spared.actual.banked.left_after(1)
     prove later.actual.banked.total == kept
-    prove later.uncut.banked.total == kept by { cases uncut }
-    prove later.recount.cover.total == kept by { cases uncut }
-    prove later.actual.banked.follows(spared.actual.banked, added) by { cases uncut }
-    prove later.uncut.banked.follows(spared.uncut.banked, added) by { cases uncut }
-    prove later.recount.cover.follows(spared.recount.cover, added) by { cases uncut }
+    prove later.uncut.banked.total == kept
+    prove later.recount.cover.total == kept
     lots.stay_alike(
       spared.actual.banked, later.actual.banked, spared.uncut.banked, later.uncut.banked, added,
     )

@@ -42,7 +42,6 @@ internal fn used_hours_still_cover_time_off(
 
   var bank = Bank.new(limits), colleague = Ledger.new(Limits { ..limits, ceiling: other_ceiling })
   for step in history {
-    invariant colleague.employer_shortfall.total == 0
     invariant bank.recount.owed <= colleague.worker_shortfall
     invariant bank.recount.cover.total >= colleague.banked.total
     invariant every weeks: Int {
@@ -127,7 +126,6 @@ internal fn final_pay_credits_recent_hours(limits: Limits, weeks: [Difference]) 
 
   var bank = Bank.new(limits), time_off = 0, recent_extra = 0
   for at, difference in weeks {
-    invariant bank.actual.limits == limits
     invariant at == weeks.size
       or bank.recount.owed - bank.recount.cover.left_after(weeks.size - 1 - at)
         <= time_off - recent_extra
@@ -241,12 +239,10 @@ internal fn nothing_is_paid_early(take bank: Bank, weeks: [Difference]) -> Bool 
 
   var older: Int = bank.balance().banked
   for at, difference in weeks {
-    invariant bank.actual.limits == (old bank).actual.limits
     invariant older == bank.actual.banked.due_within(bank.actual.limits.pay_after_weeks - at)
 
     older = max(older - difference.short(), 0) - bank.settle_week(difference).paid_out
     prove older == bank.actual.banked.due_within(bank.actual.limits.pay_after_weeks - at - 1)
-    prove older >= 0
     if older < 0 { return false }
   }
 
@@ -261,7 +257,6 @@ internal fn nothing_is_forgiven_early(take bank: Bank, weeks: [Difference]) -> B
 
   var older: Int = bank.balance().employer_shortfall
   for at, difference in weeks {
-    invariant bank.actual.limits == (old bank).actual.limits
     invariant older
       == bank.actual.employer_shortfall.due_within(bank.actual.limits.forgive_after_weeks - at)
 
@@ -269,7 +264,6 @@ internal fn nothing_is_forgiven_early(take bank: Bank, weeks: [Difference]) -> B
     older = max(older - made_up, 0) - bank.settle_week(difference).forgiven
     prove older
       == bank.actual.employer_shortfall.due_within(bank.actual.limits.forgive_after_weeks - at - 1)
-    prove older >= 0
     if older < 0 { return false }
   }
 
