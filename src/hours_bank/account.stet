@@ -107,7 +107,11 @@ pub fn Account.settle_through(edit self, week: Week) {
   @settle_before(week.plus(1))
 }
 
-pub fn Account.balance(self) -> Balance { @bank.balance() }
+pub fn Account.balance(self) -> Balance {
+  claim result == (@weeks.last()?.balance else Balance {})
+
+  @bank.balance()
+}
 
 // What will be paid next, for its age or because the worker leaves, if they work to contract.
 pub fn Account.next_payout(self) -> Payout? {

@@ -31,6 +31,7 @@ pub fn settle(
   limits: Limits,
   through: Week,
 ) -> Map<Text, Account> fails Problem {
+  // Mistakes are refused, and nothing else is.
   claim succeeds
     == (have_no_clash(contracts)
       and can_enter(timesheet.filter(row => row.week <= through), contracts))
@@ -201,6 +202,7 @@ spec fn has_no_repeat(rows: [WorkedWeek]) -> Bool {
   }
 }
 
+// One of the contracts covers the row's week, and the row says who asked if it differs from that.
 spec fn is_under(row: WorkedWeek, contracts: [Contract]) -> Bool {
   any contract in contracts {
     contract.covers(row.week.number)
@@ -216,7 +218,6 @@ spec fn have_no_clash(contracts: [StaffContract]) -> Bool {
   every row in contracts { are_consistent(contracts_of(contracts, row.worker)) }
 }
 
-// Each row has a contract, says who asked if it differs from that, and has its week to itself.
 spec fn can_enter(rows: [WorkedWeek], contracts: [StaffContract]) -> Bool {
   has_no_repeat(rows) and every row in rows { is_under(row, contracts_of(contracts, row.worker)) }
 }
@@ -231,6 +232,7 @@ spec fn is_entered(row: WorkedWeek, accounts: Map<Text, Account>) -> Bool {
     and account.shows(row.week, row.worked, row.asked_by)
 }
 
+// The account has a difference only in weeks for which the worker has a row.
 spec fn has_only(account: Account, worker: Str, timesheet: [WorkedWeek]) -> Bool {
   every number: Int {
     account.difference_in(number) is :even

@@ -23,6 +23,7 @@ internal fn cuts_never_cost_pay(limits: Limits, history: [Step]) -> Bool {
     without_cuts = spared.settle_week(if is_cut { :even } else { step.difference }, step.is_leaving)
     prove identical(cut.uncut, spared.uncut)
     prove identical(spared.actual, spared.uncut) by { cases step.difference }
+    prove spared.recount.owed == spared.actual.worker_shortfall by { cases step.difference }
     prove with_cuts.deducted <= without_cuts.deducted
     if with_cuts.deducted > without_cuts.deducted { return false }
   }
