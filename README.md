@@ -55,21 +55,38 @@ It's in src/hours_bank/, counts in minutes, and uses no files or clock. [example
 
 ## What's proved
 
-These hold for any limits and any run of weeks, in every call that returns.
+These hold for any limits and any run of weeks, in every call that returns. The proofs reach from the lists that `hotel.settle` is given to the values that its accounts report. They don't cover the text on either side.
 
-- In an account, every extra minute is banked, taken off or paid, and only one of these. Every short minute is open, set against extra hours, forgiven or deducted.
+**The staff**
+
+- `hotel.settle` refuses contracts that end before they begin or overlap, a week entered twice or with no contract, and a difference with no asker. It accepts everything else.
+- It returns an account for just those who have begun by the coming week, settled through the chosen one. Each has its own worker's contracts, and just the differences that their rows give, in the right weeks and with who asked.
+
+**An account**
+
+- Its entries and its balance are what a new bank decides when it's given each week in turn, skipped ones too, and the worker leaves whenever a contract ends and no other follows at once. So all that's proved of a bank holds for an account.
+- Every extra minute is banked, taken off or paid, and only one of these. Every short minute is open, set against extra hours, forgiven or deducted.
 - Recording a week adds exactly its difference from the contracted hours, and a refused week changes nothing.
-- A bank never deducts more than it would have if the employer had cut no week short. It deducts only on leaving, and only for time off that the worker asked for.
+- Pay is deducted only in a week in which the worker leaves, and then nothing stays open. In no week is more deducted than if the employer had cut none short.
+- If the worker works to contract, nothing is paid before the reported payout, and then just its minutes, whether that's for their age or for leaving.
+- A manager can ask for just the reported hours. They fit in the week, none of them goes over the ceiling, and every further one does. It's 0 with no contract.
+
+**A bank**
+
+- Extra minutes make up as much shortfall as they can, the worker's own first. A short week uses as much of the bank as it can.
+- It never holds more than its ceiling. Just the minutes that make up no shortfall and don't fit under the ceiling go straight to overtime.
+- Banked minutes are taken off, oldest first, or paid by their deadline. The employer's shortfalls are made up, oldest first, or forgiven by theirs. Unless the worker leaves, nothing is paid out or forgiven sooner.
+- While the worker stays, extra hours change neither the week nor the size of the next payout.
+- Only time off that the worker asked for is ever owed or deducted. What the bank doesn't cover is owed in full, up to the lower of the two counts, so just the rest is spared.
 - A worker never owes, and is never charged, more than a colleague with any ceiling who is never cut short, and works the same weeks less the hours that the worker was paid as over the ceiling.
 - On first leaving, a worker is charged at most their own time off, less all the extra minutes that stayed under the ceiling and were too recent to have been paid out.
-- A bank never holds more than its ceiling. Just the minutes beyond the room that it reports go straight to overtime.
-- Banked minutes are taken off or paid by their deadline, and the employer's shortfalls are made up or forgiven by theirs.
-- If the worker stays and works to contract, a bank's next payout comes after as many weeks, and for as many minutes, as it forecast.
+
+The rules about many weeks are in src/hours_bank/laws.stet and account_laws.stet, and the rest are beside the code.
 
 ## What's only tested
 
-- That the bank pays and forgives nothing early, that it spares no more time off than the two counts call for, and the order in which shortfalls are made up. It's compared with a model that follows each minute.
-- The calendar: dates, finding a week's contracted hours, telling when a worker leaves, and how leaving changes the report.
-- Reading the files, giving each row to its worker's account, listing who asked, and printing the tables.
+- Turning dates into weeks and back. The proofs know a week by its number.
+- Reading the options and the files, printing the tables, and the exit codes. Both of the command's tables are compared with a model that follows each minute, on drawn staffs of several workers with gaps, changes of hours and shuffled rows.
+- The order of the workers, and which worker, week and reason a refusal names.
 
 That totals fit their number types is checked at run time.
