@@ -25,6 +25,12 @@ expect parse_row("Ann,2026-06-01,168,worker")
 
 expect parse_row("Ann,2026-06-01,0,").asked_by is none
 
+test "any kind of space around a name is dropped, and isn't a name by itself" {
+  space = each(" ", "\t", "\n", "\u{a0}", "\u{202f}", "\u{3000}")
+  expect parse_row("\"{space}Ann{space}Lee{space}\",2026-06-01,40,").worker == "Ann{space}Lee"
+  expect refusal_of("\"{space}\",2026-06-01,40,") == "worker: can't be blank, on line 2"
+}
+
 test "a bad cell is refused with its line and column" {
   expect refusal_of(" ,2026-06-01,40,") == "worker: can't be blank, on line 2"
   expect refusal_of("Ann,2026-06-02,40,")

@@ -71,6 +71,28 @@ test "a mistake in the contracts or the weeks is named with its worker" with sce
   })
 }
 
+test "a space around a name doesn't end the contract that it renews" with scenarios {
+  space = each(" ", "\u{a0}", "\u{3000}")
+  with_example(() => {
+    write_file(
+      "contracts",
+      """
+        worker,first_week,last_week,weekly_hours
+        Cy,2026-06-01,2026-09-28,40
+        Cy{space},2026-10-05,,20
+        """,
+    )
+    write_file("timesheet", "worker,week,worked,asked_by\nCy,2026-09-21,30,worker\n")
+    expected = """
+      worker  banked  short (employer)  short (worker)  may ask  next payout  in week of
+      Cy           -                 -           10:00    40:00            -  -
+
+      """
+
+    expect run() == CommandResult { stdout: expected }
+  })
+}
+
 test "a missing file or a bad option exits with 2" with scenarios {
   with_example(() => {
     expect run_command("x timesheet {limits} --through 2026-11-30")
