@@ -42,7 +42,11 @@ The command exits with 1 for a mistake in a file, 2 for a bad option or an unrea
 
 ## The library
 
-It's in src/hours_bank/, counts in minutes, and uses no files or clock. [example/demo.stet](example/demo.stet) is a short program to start from.
+It's in src/hours_bank/, counts in minutes, and uses no files or clock. To use it in another project, run this there, with a scope of your own in place of `hotel`:
+
+    stet add PATH/src/hours_bank hotel/hours_bank
+
+[example/demo.stet](example/demo.stet) is a short program to start from. In your project, its `import /src/hours_bank/account` becomes `import hotel/hours_bank/account`, and so on.
 
 | Call | What it does |
 |-|-|

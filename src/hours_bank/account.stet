@@ -1,4 +1,7 @@
 // One worker's bank on the calendar, with a record of what happened in it.
+
+pub module
+
 import ./bank { Bank }
 import ./contracts { Employment }
 import ./replay
@@ -14,7 +17,7 @@ pub data Payout { week: Week, minutes: Minutes }
 // Every week before `coming_week` is settled. `weeks` has an entry for each, even a quiet one.
 pub type Account {
   pub readonly employment: Employment,
-  pub readonly bank: Bank,
+  internal readonly bank: Bank,
   pub readonly coming_week: Week,
   pub readonly entries: List<Entry> = [],
   internal readonly weeks: ProofOnly<List<Entry>> = proof_only([]),

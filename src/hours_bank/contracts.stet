@@ -1,4 +1,7 @@
 // When one worker is employed, and for how long each week.
+
+pub module
+
 import ./week { Week, WeekMinutes }
 
 // Both weeks are included. With no last week, the contract is open-ended.

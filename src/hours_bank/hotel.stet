@@ -1,4 +1,7 @@
 // Works out the whole staff's accounts from their contracts and a timesheet.
+
+pub module
+
 import ./account { Account, Refusal }
 import ./contracts { Contract, Employment, InvalidContracts, are_consistent }
 import ./terms { Limits, Party }

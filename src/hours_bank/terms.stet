@@ -1,5 +1,7 @@
 // The plain values that go into a bank and come out of it.
 
+pub module
+
 pub type Minutes = Size
 
 // A deadline counts from the end of the week in which the minutes arose. With `pay_after_weeks` at

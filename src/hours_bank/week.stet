@@ -1,3 +1,5 @@
+pub module
+
 import time { Date }
 
 const first_monday_of_1970 = 4  // as a day number
