@@ -216,7 +216,8 @@ internal fn surplus_leaves_in_time(take bank: Bank, weeks: [Difference]) -> Bool
   waiting <= 0
 }
 
-// Likewise, the employer's shortfall has been made up or forgiven by its deadline.
+// Likewise, the employer's shortfall has been made up or forgiven by its deadline. Extra minutes
+// that the worker's own shortfall took don't count.
 internal fn shortfall_ends_in_time(take bank: Bank, weeks: [Difference]) -> Bool {
   require weeks.size == bank.actual.limits.forgive_after_weeks
   claim result
@@ -225,8 +226,8 @@ internal fn shortfall_ends_in_time(take bank: Bank, weeks: [Difference]) -> Bool
   for at, difference in weeks {
     invariant waiting <= bank.actual.employer_shortfall.due_within(weeks.size - at)
 
-    outcome = bank.settle_week(difference)
-    waiting -= outcome.taken_off + outcome.forgiven
+    made_up = max(difference.extra() - bank.balance().worker_shortfall, 0)
+    waiting -= made_up + bank.settle_week(difference).forgiven
   }
 
   waiting <= 0
