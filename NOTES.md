@@ -1,7 +1,12 @@
 # Notes
 
 ## Open questions
-- **Should time off that only the uncut count spared stay owed in the recount?** Here it does, since the recount goes by its own shortfall. So later extra hours make that up first, even a year on, and cover less new time off, though the report shows nothing owed. It's read as part of the limit that README.md gives.
+- **Should time off that was spared, and even forgiven, stay owed in the recount?** Here it does, as the exact rule for the recount reads, and that can break rule 7. Take a 40-hour contract, a ceiling of 10, payout after 20 weeks and forgiveness after 8.
+  - Ann works 50 on 2026-06-01, 30 (cut) on 06-08, 50 on 08-10, 50 on 10-26, and 36 (own) on 2027-01-04. Only the uncut count spares those 4 hours, and they're forgiven on 03-01.
+  - She works 50 on 03-08, and the report shows 10 banked and nothing owed. The hotel cuts 03-22 to 30. She works 30 (own) on 03-29, and leaves.
+  - 4:00 are deducted. Bo, whose 03-22 wasn't cut, loses nothing, and the same hours went over the ceiling for both.
+  - The alternative is that spared time off stops being owed in the recount too. Ann then loses nothing, and nobody loses more, but the hotel spares more than the exact rule gives.
+- **Should names that look alike be refused?** Here `Cy` and `cy` are two workers, and so are two spellings of `José` that differ only in how the accent is stored. If a renewal has the other spelling, the first contract ends as a leaving, and what the worker owes is deducted. It's refused only if a timesheet row then has no contract. The alternative is to refuse such contracts, which would also stop two real people whose names differ only in case.
 
 ## Rules that must always hold
 1. Every extra minute that I work is still banked, taken off or paid, and only one of these.
@@ -9,8 +14,8 @@
 3. My bank never holds more than its ceiling. Hours above it are overtime in the week that I work them.
 4. Banked hours are paid, and my employer's shortfalls are forgiven, when their time is up.
 5. Every minute that I'm short is still open, set against extra hours, forgiven or deducted, and only one of these.
-6. The report can be relied on. Its next payout happens unless I take time off, and a manager can ask for just the hours that it gives without going over the ceiling.
-7. I'm never charged for time off that my extra hours would have covered, had the hotel's short weeks not used them.
+6. The report can be relied on. Its next payout happens unless I work a short week, whoever asks for it, and a manager can ask for just the hours that it gives without going over the ceiling.
+7. I'm never charged for time off that my extra hours would have covered, had the hotel's short weeks not used them. README.md gives two limits to this, and the second is the first question above.
 
 ## Other rules
 - An employer's short week uses banked hours, and later extra hours make up what's left. Those count as taken off, so they aren't also paid as overtime.
@@ -22,8 +27,8 @@
 - A surplus makes up the worker's own shortfall before the employer's, and the employer's oldest first. Those minutes count as taken off.
 - A contract covers whole weeks. For a part week, give that week a contract of its own.
 - The bank carries over to a contract that begins the next week. Any gap counts as leaving, and the worker returns to an empty bank.
-- If the worker leaves by the time the next payout is due, that payout is the whole bank, in their last week.
+- If the worker leaves by the time the next payout is due, that payout is the whole bank, in their last week, and further extra hours add to it.
 - "May ask" is 0 for someone with no contract in the coming week. It never takes that week past 168 hours, but knows nothing of legal limits.
 - Rows may be in any order. Those after `--through` are left out, as is anyone who won't have begun by the week after it.
-- Names must match exactly, apart from spaces around them.
+- Names must match exactly, apart from spaces of any kind around them.
 - One mistake stops the whole report: overlapping contracts, a week entered twice or with no contract, a difference with no asker, more than 168 hours in a week, or decimal hours.

@@ -16,6 +16,8 @@ Extra hours that were set against an employer's shortfall, whichever came first,
 
 **A limit:** one short week can still change which later hours go over the ceiling, and so, rarely, a deduction. Hours over the ceiling are paid at once and cover nothing in the recount, while older ones that were banked in their place reach their deadline sooner. So a worker with several short weeks may lose more than if just one of those hadn't been cut, though never more than if none had been.
 
+**A second limit** follows from it. Time off that only the uncut count spared stays owed in the recount, even once it's forgiven. Later extra hours make it up there first, so if a short week uses them, they cover that much less new time off. NOTES.md has a case.
+
 ## The command
 
     stet build
@@ -38,7 +40,7 @@ prints
 
 Write a week as the date of its Monday, and hours as `40` or `38:30`. Count paid leave and sickness as worked. A week with no row counts as worked to contract.
 
-The command exits with 1 for a mistake in a file, 2 for a bad option or an unreadable file, and 3 if its output was lost.
+The command exits with 1 for a mistake in a file, 2 for a bad option or a file that's unreadable or isn't UTF-8, 3 if its output was lost, and 141 if its reader went away, as `head` does.
 
 ## The library
 

@@ -189,3 +189,31 @@ test "a short week can still change what goes over the ceiling, and so a deducti
   expect account.outcome_on(if is_cut { "07-06" } else { "06-22" })?.over_ceiling == 10 * 60
   expect account.outcome_on("07-27")?.deducted == if is_cut { 10 * 60 } else { 0 }
 }
+
+// NOTES.md asks the owner whether this should stay.
+test "time off that was spared and forgiven is still owed in the recount" {
+  is_cut = each(true, false)
+  var account = Account.new(Employment.new([contract(0, 43)]), Limits {
+    ceiling: 10 * 60,
+    pay_after_weeks: 20,
+    forgive_after_weeks: 8,
+  })
+
+  account.record(monday("2026-06-01"), 50 * 60, :employer)
+  account.record(monday("2026-06-08"), 30 * 60, :employer)
+  account.record(monday("2026-08-10"), 50 * 60, :employer)
+  account.record(monday("2026-10-26"), 50 * 60, :employer)
+  account.record(monday("2027-01-04"), 36 * 60, :worker)
+  account.record(monday("2027-03-08"), 50 * 60, :employer)
+  expect account.entries.sum(entry => entry.outcome.forgiven) == 4 * 60
+  expect account.balance() == Balance { banked: 10 * 60 }
+
+  account.record(monday("2027-03-22"), if is_cut { 30 * 60 } else { 40 * 60 }, :employer)
+  account.record(monday("2027-03-29"), 30 * 60, :worker)
+  expect account.entries.last()?.outcome
+    == if is_cut {
+      Outcome { forgiven: 6 * 60, deducted: 4 * 60 }
+    } else {
+      Outcome { taken_off: 10 * 60 }
+    }
+}
