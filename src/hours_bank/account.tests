@@ -89,21 +89,25 @@ test "the report comes true" (weeks: List<(NearContract, Party)>, notice: Notice
     == paid.map(entry => Payout { week: entry.week, minutes: entry.outcome.overtime() })
 }
 
-// A row of a timesheet: the week's month and day in 2026, the hours worked, and who asked.
+// A row of a timesheet: the week's date, the hours worked, and who asked.
 type Hours = Int where 0 <= it <= 168
 type Row = (Text, Hours, Party)
 
 // The account after these rows, on a 40-hour contract that ends with the last of them if it `ends`.
-fn season(rows: [Row], ends: Bool = true) -> Account {
-  weeks = rows.map(row => monday("2026-{row.0}"))
-  last_week = if ends { weeks.last() } else { none }
+fn career(rows: [Row], pay_after_weeks: Size, ends: Bool = true) -> Account {
+  last_week = if ends { rows.last().map(row => monday(row.0)) } else { none }
   var account = Account.new(
     Employment.new([Contract { first_week: week(0), last_week, weekly_minutes: 40 * 60 }]),
-    Limits { ceiling: 10 * 60, pay_after_weeks: 4, forgive_after_weeks: 8 },
+    Limits { ceiling: 10 * 60, pay_after_weeks, forgive_after_weeks: 8 },
   )
 
-  for at, (_, hours, asked_by) in rows { account.record(weeks[at], hours * 60, asked_by) }
+  for (date, hours, asked_by) in rows { account.record(monday(date), hours * 60, asked_by) }
   account
+}
+
+// These rows give just the month and the day, in 2026.
+fn season(rows: [Row], ends: Bool = true) -> Account {
+  career(rows.map(row => ("2026-{row.0}", row.1, row.2)), pay_after_weeks: 4, ends)
 }
 
 fn Account.outcome_on(self, day: Str) -> Outcome? {
@@ -190,30 +194,65 @@ test "a short week can still change what goes over the ceiling, and so a deducti
   expect account.outcome_on("07-27")?.deducted == if is_cut { 10 * 60 } else { 0 }
 }
 
-// NOTES.md asks the owner whether this should stay.
-test "time off that was spared and forgiven is still owed in the recount" {
+fn Account.entry_on(self, date: Str) -> Entry {
+  @entries.first_where(entry => entry.week == monday(date)) else panic("that week has an entry")
+}
+
+// Only the uncut count covers Ann's time off in January.
+fn ann(january_4: Hours = 36, march_22: Hours = 30, march_29: Hours = 30) -> List<Row> {
+  [
+    ("2026-06-01", 50, :employer),
+    ("2026-06-08", 30, :employer),
+    ("2026-08-10", 50, :employer),
+    ("2026-10-26", 50, :employer),
+    ("2027-01-04", january_4, :worker),
+    ("2027-03-08", 50, :employer),
+    ("2027-03-22", march_22, :employer),
+    ("2027-03-29", march_29, :worker),
+  ]
+}
+
+test "time off that was spared and forgiven isn't charged again" {
   is_cut = each(true, false)
-  var account = Account.new(Employment.new([contract(0, 43)]), Limits {
-    ceiling: 10 * 60,
-    pay_after_weeks: 20,
-    forgive_after_weeks: 8,
-  })
+  account = career(ann(march_22: if is_cut { 30 } else { 40 }), pay_after_weeks: 20)
+  expect account.entry_on("2027-03-01").outcome == Outcome { forgiven: 4 * 60 }
+  expect account.entry_on("2027-03-08").balance == Balance { banked: 10 * 60 }
+  expect account.entry_on("2027-03-29").outcome
+    == if is_cut { Outcome { forgiven: 10 * 60 } } else { Outcome { taken_off: 10 * 60 } }
+}
 
-  account.record(monday("2026-06-01"), 50 * 60, :employer)
-  account.record(monday("2026-06-08"), 30 * 60, :employer)
-  account.record(monday("2026-08-10"), 50 * 60, :employer)
-  account.record(monday("2026-10-26"), 50 * 60, :employer)
-  account.record(monday("2027-01-04"), 36 * 60, :worker)
-  account.record(monday("2027-03-08"), 50 * 60, :employer)
-  expect account.entries.sum(entry => entry.outcome.forgiven) == 4 * 60
-  expect account.balance() == Balance { banked: 10 * 60 }
+test "nor is it owed by a worker who stays" {
+  account = career(ann(), pay_after_weeks: 20, ends: false)
+  expect account.balance() == Balance { employer_shortfall: 10 * 60 }
+  expect account.may_ask() == 20 * 60
+}
 
-  account.record(monday("2027-03-22"), if is_cut { 30 * 60 } else { 40 * 60 }, :employer)
-  account.record(monday("2027-03-29"), 30 * 60, :worker)
-  expect account.entries.last()?.outcome
-    == if is_cut {
-      Outcome { forgiven: 6 * 60, deducted: 4 * 60 }
-    } else {
-      Outcome { taken_off: 10 * 60 }
-    }
+test "sparing adds no cover, so time off beyond the later extra hours is deducted" {
+  account = career(ann(march_29: 27), pay_after_weeks: 20)
+  expect account.entry_on("2027-03-29").outcome == Outcome { forgiven: 10 * 60, deducted: 3 * 60 }
+}
+
+test "later extra hours first make up the part that wasn't spared" {
+  account = career(ann(january_4: 27), pay_after_weeks: 20)
+  expect account.entry_on("2027-01-04").balance
+    == Balance { employer_shortfall: 10 * 60, worker_shortfall: 3 * 60 }
+  expect account.entry_on("2027-03-08").outcome == Outcome { taken_off: 3 * 60 }
+  expect account.entry_on("2027-03-29").outcome == Outcome { forgiven: 10 * 60, deducted: 3 * 60 }
+}
+
+test "time off that was spared doesn't use up the next summer's extra hours" {
+  rows: List<Row> = [
+    ("2026-06-01", 50, :employer),
+    ("2026-06-08", 30, :employer),
+    ("2026-06-22", 50, :employer),
+    ("2026-07-06", 50, :employer),
+    ("2026-07-27", 30, :worker),
+    ("2027-05-31", 50, :employer),
+    ("2027-06-07", 30, :employer),
+    ("2027-06-14", 50, :employer),
+    ("2027-06-21", 30, :employer),
+    ("2027-06-28", 20, :worker),
+  ]
+  expect career(rows, pay_after_weeks: 4).entry_on("2027-06-28").outcome
+    == Outcome { forgiven: 20 * 60 }
 }
