@@ -119,13 +119,14 @@ fn under_ceiling(difference: Difference, outcome: Outcome) -> Difference {
   }
 }
 
-// The worker leaves in the last of these weeks. Whichever were cut short, final pay loses at most
-// their own time off, less every extra minute that's too recent to have been paid out and didn't
-// go over the ceiling.
-internal fn final_pay_credits_recent_hours(limits: Limits, weeks: [Difference]) -> Bool {
+// The worker leaves in the last of these weeks. Whatever came before them, and whichever were cut
+// short, final pay loses at most what the report showed as owed and the worker's own time off
+// since, less every extra minute since that's too recent to have been paid out and didn't go over
+// the ceiling. So time off that was spared earlier is never charged.
+internal fn final_pay_credits_recent_hours(take bank: Bank, weeks: [Difference]) -> Bool {
   claim result
 
-  var bank = Bank.new(limits), time_off = 0, recent_extra = 0
+  var time_off: Int = bank.balance().worker_shortfall, recent_extra = 0
   for at, difference in weeks {
     invariant at == weeks.size
       or bank.recount.owed - bank.recount.cover.left_after(weeks.size - 1 - at)
@@ -135,7 +136,7 @@ internal fn final_pay_credits_recent_hours(limits: Limits, weeks: [Difference]) 
     prove bank.recount.owed - bank.recount.cover.left_after(weeks_left) <= time_off - recent_extra
     outcome = bank.settle_week(difference, is_leaving: weeks_left == 0)
     if difference is :shortfall(minutes, :worker) { time_off += minutes }
-    if weeks_left <= limits.pay_after_weeks {
+    if weeks_left <= bank.actual.limits.pay_after_weeks {
       recent_extra += difference.extra() - outcome.over_ceiling
     }
 
