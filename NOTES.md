@@ -1,11 +1,6 @@
 # Notes
 
 ## Open questions
-- **Should time off that was spared, and even forgiven, stay owed in the recount?** Here it does, as the exact rule for the recount reads, and that can break rule 7. Take a 40-hour contract, a ceiling of 10, payout after 20 weeks and forgiveness after 8.
-  - Ann works 50 on 2026-06-01, 30 (cut) on 06-08, 50 on 08-10, 50 on 10-26, and 36 (own) on 2027-01-04. Only the uncut count spares those 4 hours, and they're forgiven on 03-01.
-  - She works 50 on 03-08, and the report shows 10 banked and nothing owed. The hotel cuts 03-22 to 30. She works 30 (own) on 03-29, and leaves.
-  - 4:00 are deducted. Bo, whose 03-22 wasn't cut, loses nothing, and the same hours went over the ceiling for both.
-  - The alternative is that spared time off stops being owed in the recount too. Ann then loses nothing, and nobody loses more, but the hotel spares more than the exact rule gives.
 - **Should names that look alike be refused?** Here `Cy` and `cy` are two workers, and so are two spellings of `José` that differ only in how the accent is stored. If a renewal has the other spelling, the first contract ends as a leaving, and what the worker owes is deducted. It's refused only if a timesheet row then has no contract. The alternative is to refuse such contracts, which would also stop two real people whose names differ only in case.
 
 ## Rules that must always hold
@@ -15,7 +10,8 @@
 4. Banked hours are paid, and my employer's shortfalls are forgiven, when their time is up.
 5. Every minute that I'm short is still open, set against extra hours, forgiven or deducted, and only one of these.
 6. The report can be relied on. Its next payout happens unless I work a short week, whoever asks for it, and a manager can ask for just the hours that it gives without going over the ceiling.
-7. I'm never charged for time off that my extra hours would have covered, had the hotel's short weeks not used them. README.md gives two limits to this, and the second is the first question above.
+7. I'm never charged for time off that my extra hours would have covered, had the hotel's short weeks not used them. README.md gives one limit to this.
+8. Time off that I was spared never uses up my later extra hours in the recount, so I'm not charged for it afterwards.
 
 ## Other rules
 - An employer's short week uses banked hours, and later extra hours make up what's left. Those count as taken off, so they aren't also paid as overtime.

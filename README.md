@@ -12,11 +12,9 @@ A library that folds long summer weeks and short winter ones into each hotel wor
 Extra hours that were set against an employer's shortfall, whichever came first, still cover the worker's own time off until they would have been paid out. A worker never owes more than in either of two counts, and time off that's spared becomes the employer's shortfall, dated from the time off.
 
 - **The uncut count** is the bank as it would be if no week had been cut.
-- **The recount** leaves out the employer's short weeks and the hours that really went over the ceiling, and has no ceiling itself. In it, extra hours first make up the worker's own shortfall. The rest cover time off, oldest first, each minute once, up to its usual payout deadline. It pays nothing, and leaving ends it.
+- **The recount** leaves out the employer's short weeks and the hours that really went over the ceiling, and has no ceiling itself. In it, extra hours first make up the worker's own shortfall. The rest cover time off, oldest first, each minute once, up to its usual payout deadline. Time off that's spared is no longer owed in it, so it ends each week with just what the worker really owes. Sparing uses none of its cover, and adds none. It pays nothing, and leaving ends it.
 
 **A limit:** one short week can still change which later hours go over the ceiling, and so, rarely, a deduction. Hours over the ceiling are paid at once and cover nothing in the recount, while older ones that were banked in their place reach their deadline sooner. So a worker with several short weeks may lose more than if just one of those hadn't been cut, though never more than if none had been.
-
-**A second limit** follows from it. Time off that only the uncut count spared stays owed in the recount, even once it's forgiven. Later extra hours make it up there first, so if a short week uses them, they cover that much less new time off. NOTES.md has a case.
 
 ## The command
 
@@ -83,9 +81,9 @@ These hold for any limits and any run of weeks, in every call that returns. The 
 - It never holds more than its ceiling. Just the minutes that make up no shortfall and don't fit under the ceiling go straight to overtime.
 - Banked minutes are taken off, oldest first, or paid by their deadline. The employer's shortfalls are made up, oldest first, or forgiven by theirs. Unless the worker leaves, nothing is paid out or forgiven sooner.
 - While the worker stays, extra hours change neither the week nor the size of the next payout.
-- Only time off that the worker asked for is ever owed or deducted. What the bank doesn't cover is owed in full, up to the lower of the two counts, so just the rest is spared.
+- Only time off that the worker asked for is ever owed or deducted. What the bank doesn't cover is owed in full, up to the lower of the two counts, so just the rest is spared. The recount then goes on from what's really owed.
 - A worker never owes, and is never charged, more than a colleague with any ceiling who is never cut short, and works the same weeks less the hours that the worker was paid as over the ceiling.
-- On first leaving, a worker is charged at most their own time off, less all the extra minutes that stayed under the ceiling and were too recent to have been paid out.
+- Take any week's report. When the worker next leaves, they're charged at most what it showed them owing, plus their own time off since, less all the extra minutes since that stayed under the ceiling and were too recent to have been paid out. So time off that was spared is never charged afterwards.
 
 The rules about many weeks are in src/hours_bank/laws.stet and account_laws.stet, and the rest are beside the code.
 

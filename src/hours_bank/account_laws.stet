@@ -62,7 +62,6 @@ spec fn are_in_step(cut: Bank, spared: Bank) -> Bool {
     and spared.actual.worker_shortfall == spared.uncut.worker_shortfall
     and spared.actual.banked.is_like(spared.uncut.banked)
     and spared.actual.employer_shortfall.total == 0
-    and spared.recount.owed == spared.actual.worker_shortfall
     and spared.recount.cover.is_like(spared.actual.banked)
 }
 
@@ -117,7 +116,6 @@ proof fn week_keeps_step(
     prove later.actual.employer_shortfall.total == 0
     prove later.uncut.employer_shortfall.total == 0
     prove later.actual.worker_shortfall == later.uncut.worker_shortfall
-    prove later.actual.worker_shortfall == later.recount.owed
     kept = if is_leaving { 0 } else { spared.actual.banked.kept(uncut.short(), added) }
     prove spared.recount.cover.left_after(1) == spared.actual.banked.left_after(1)
     prove later.actual.banked.total == kept

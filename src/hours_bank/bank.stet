@@ -9,7 +9,8 @@ import ./terms { Balance, Difference, Limits, Minutes, Outcome }
 // owes more than in either of two other counts, which both leave out the employer's short weeks:
 // - `uncut` is the ledger as it would have been, where a fuller bank sends other hours over the
 //   ceiling.
-// - `recount` has just the extra hours that really stayed under the ceiling.
+// - `recount` has just the extra hours that really stayed under the ceiling, and starts each week
+//   from what the worker really owes.
 // Either can be the lower, so neither replaces the other.
 pub type Bank {
   pub readonly actual: Ledger,
@@ -17,7 +18,7 @@ pub type Bank {
   pub readonly recount: Recount,
 }
   claim @actual.worker_shortfall <= @uncut.worker_shortfall
-  claim @actual.worker_shortfall <= @recount.owed
+  claim @actual.worker_shortfall == 0 or @recount.cover.total == 0
   claim @recount.cover.lifetime == @actual.limits.pay_after_weeks
 
   // All that's open comes from weeks that have ended, so its time has begun to run.
@@ -65,7 +66,7 @@ pub fn Bank.settle_week(edit self, difference: Difference, is_leaving: Bool = fa
   claim @actual.worker_shortfall + result.deducted - old @actual.worker_shortfall
     <= if difference is :shortfall(minutes, :worker) { minutes } else { 0 }
 
-  owed_in_recount = @recount.settle_week(difference, @room(), is_leaving)
+  owed_in_recount = @recount.settle_week(difference, @actual.worker_shortfall, @room(), is_leaving)
   deducted_if_uncut = @uncut.settle_week(difference.uncut(), is_leaving).deducted
   owed_if_uncut = @uncut.worker_shortfall + deducted_if_uncut
   @actual.settle_week(difference, is_leaving, max_owed: min(owed_if_uncut, owed_in_recount))

@@ -15,7 +15,6 @@ internal fn cuts_never_cost_pay(limits: Limits, history: [Step]) -> Bool {
   for step in history {
     invariant identical(cut.uncut, spared.uncut) and identical(spared.actual, spared.uncut)
     invariant spared.actual.employer_shortfall.total == 0
-    invariant spared.recount.owed == spared.actual.worker_shortfall
     invariant identical(spared.recount.cover, spared.actual.banked)
 
     is_cut = step.difference is :shortfall(_, :employer)
@@ -23,7 +22,6 @@ internal fn cuts_never_cost_pay(limits: Limits, history: [Step]) -> Bool {
     without_cuts = spared.settle_week(if is_cut { :even } else { step.difference }, step.is_leaving)
     prove identical(cut.uncut, spared.uncut)
     prove identical(spared.actual, spared.uncut) by { cases step.difference }
-    prove spared.recount.owed == spared.actual.worker_shortfall by { cases step.difference }
     prove with_cuts.deducted <= without_cuts.deducted
     if with_cuts.deducted > without_cuts.deducted { return false }
   }
@@ -43,7 +41,7 @@ internal fn used_hours_still_cover_time_off(
 
   var bank = Bank.new(limits), colleague = Ledger.new(Limits { ..limits, ceiling: other_ceiling })
   for step in history {
-    invariant bank.recount.owed <= colleague.worker_shortfall
+    invariant bank.actual.worker_shortfall <= colleague.worker_shortfall
     invariant bank.recount.cover.total >= colleague.banked.total
     invariant every weeks: Int {
       bank.recount.cover.left_after(weeks) >= colleague.banked.left_after(weeks)
@@ -60,33 +58,38 @@ internal fn used_hours_still_cover_time_off(
 
 // No more time off is spared than the two counts call for. Each is a colleague who is never cut
 // short: one has the same ceiling, and the other has none, and leaves out what went over it. Time
-// off that the bank doesn't cover is owed in full, up to what either of them owes.
+// off that the bank doesn't cover is owed in full, up to what either of them would owe. The second
+// is then forgiven the rest at once, and so ends each week owing just what the worker does.
 internal fn no_more_is_spared_than_is_due(limits: Limits, history: [Step]) -> Bool {
   claim result
 
   var bank = Bank.new(limits), uncut = Ledger.new(limits)
-  var recount = Ledger.new(Limits { ..limits, ceiling: Size.largest() })
+  var recount = Ledger.new(Limits { ..limits, ceiling: Size.largest(), forgive_after_weeks: 0 })
   for step in history {
     invariant identical(bank.uncut, uncut)
     invariant recount.limits.ceiling == Size.largest() and recount.employer_shortfall.total == 0
-    invariant bank.recount.owed == recount.worker_shortfall
+    invariant bank.actual.worker_shortfall == recount.worker_shortfall
+    invariant recount.limits.forgive_after_weeks == 0
     invariant bank.actual.limits == limits and recount.banked.lifetime == limits.pay_after_weeks
     invariant bank.recount.cover.is_like(recount.banked)
 
     spec cover = bank.recount.cover
     spec banked = recount.banked
     spec room = bank.room()
-    spec added = max(min(step.difference.extra(), room) - bank.recount.owed, 0)
+    spec added = max(min(step.difference.extra(), room) - bank.actual.worker_shortfall, 0)
     before = bank.balance()
+    recount_before = recount.balance()
     outcome = bank.settle_week(step.difference, step.is_leaving)
+    owed = bank.balance().worker_shortfall + outcome.deducted
     is_cut = step.difference is :shortfall(_, :employer)
     if_uncut = uncut.settle_week(if is_cut { :even } else { step.difference }, step.is_leaving)
-    recounted = recount.settle_week(under_ceiling(step.difference, outcome), step.is_leaving)
+    recounted =
+      recount.settle_week(under_ceiling(step.difference, outcome), step.is_leaving, max_owed: owed)
     prove identical(bank.uncut, uncut) by { cases step.difference }
     prove cover.total + added <= Size.largest() by { cases step.difference }
     prove under_ceiling(step.difference, outcome).extra() == min(step.difference.extra(), room)
     prove recounted.over_ceiling == 0 by { cases step.difference }
-    prove bank.recount.owed == recount.worker_shortfall by { cases step.difference }
+    prove bank.actual.worker_shortfall == recount.worker_shortfall by { cases step.difference }
     prove cover.left_after(1) == banked.left_after(1)
     spec own = if is_cut { 0 } else { step.difference.short() }
     spec kept = if step.is_leaving { 0 } else { cover.kept(own, added) }
@@ -96,15 +99,15 @@ internal fn no_more_is_spared_than_is_due(limits: Limits, history: [Step]) -> Bo
     prove recount.banked.follows(banked, added)
     proof lots.stay_alike(cover, bank.recount.cover, banked, recount.banked, added)
 
+    if recount.worker_shortfall + recounted.deducted != owed { return false }
+
     :shortfall(time_off, :worker) = step.difference else continue
     in_full = before.worker_shortfall + max(time_off - before.banked, 0)
-    most =
-      min(uncut.worker_shortfall + if_uncut.deducted, recount.worker_shortfall + recounted.deducted)
-    prove bank.balance().worker_shortfall + outcome.deducted == min(in_full, most) by {
-      cases step.is_leaving
-    }
+    in_recount = recount_before.worker_shortfall + max(time_off - recount_before.banked, 0)
+    most = min(uncut.worker_shortfall + if_uncut.deducted, in_recount)
+    prove owed == min(in_full, most) by { cases step.is_leaving }
 
-    if bank.balance().worker_shortfall + outcome.deducted != min(in_full, most) { return false }
+    if owed != min(in_full, most) { return false }
   }
 
   true
@@ -129,11 +132,12 @@ internal fn final_pay_credits_recent_hours(take bank: Bank, weeks: [Difference])
   var time_off: Int = bank.balance().worker_shortfall, recent_extra = 0
   for at, difference in weeks {
     invariant at == weeks.size
-      or bank.recount.owed - bank.recount.cover.left_after(weeks.size - 1 - at)
+      or bank.actual.worker_shortfall - bank.recount.cover.left_after(weeks.size - 1 - at)
         <= time_off - recent_extra
 
     weeks_left = weeks.size - 1 - at
-    prove bank.recount.owed - bank.recount.cover.left_after(weeks_left) <= time_off - recent_extra
+    prove bank.actual.worker_shortfall - bank.recount.cover.left_after(weeks_left)
+      <= time_off - recent_extra
     outcome = bank.settle_week(difference, is_leaving: weeks_left == 0)
     if difference is :shortfall(minutes, :worker) { time_off += minutes }
     if weeks_left <= bank.actual.limits.pay_after_weeks {
@@ -141,7 +145,8 @@ internal fn final_pay_credits_recent_hours(take bank: Bank, weeks: [Difference])
     }
 
     prove if weeks_left > 0 {
-      bank.recount.owed - bank.recount.cover.left_after(weeks_left - 1) <= time_off - recent_extra
+      bank.actual.worker_shortfall - bank.recount.cover.left_after(weeks_left - 1)
+        <= time_off - recent_extra
     }
 
     prove outcome.deducted <= max(time_off - recent_extra, 0)

@@ -91,6 +91,9 @@ pub fn Model.settle_week(edit self, step: Step) -> Outcome {
     @actual.miss_minute(is_own and @actual.owed < min(@uncut.owed, @recount.owed), edit outcome)
   }
 
+  // Time off that was spared is no longer owed in the recount, whose cover stays as it is.
+  @recount.owed = @actual.owed
+
   @uncut.end_week(step.is_leaving, edit ignored)
   @recount.end_week(step.is_leaving, edit ignored)
   @actual.end_week(step.is_leaving, edit outcome)
@@ -158,6 +161,22 @@ test "the bank agrees with the model on every small history of six weeks" {
   }
 
   for number in 0..kinds.size.pow(6) { compare(limits, small_history(number, 6, leaves_in: [5])) }
+}
+
+// It takes some weeks before just the uncut count spares time off, which leaves few to see it in.
+test "the bank agrees with the model on five small weeks after time off was spared" {
+  limits = Limits { ceiling: 3, pay_after_weeks: 2, forgive_after_weeks: each(0, 2) }
+  spared = [
+    Step { change: 3, asked_by: :employer },
+    Step { change: -3, asked_by: :employer },
+    Step { change: 3, asked_by: :employer },
+    Step { change: 3, asked_by: :employer },
+    Step { change: 0, asked_by: :worker },
+    Step { change: each(-2, -3, -4), asked_by: :worker },
+  ]
+  for number in 0..kinds.size.pow(5) {
+    compare(limits, spared + small_history(number, 5, leaves_in: [4]))
+  }
 }
 
 test "the bank agrees with the model on five small weeks, with any leavings among them" {
