@@ -62,6 +62,7 @@ test "a mistake in the contracts or the weeks is named with its worker" with sce
     ("Bo,2026-09-21,,40", "", "Bo: the contract from 2026-09-21 overlaps another"),
     ("", "Bo,2026-09-28,40,", "Bo, week of 2026-09-28: no contract covers that week"),
     ("", "Cy,2026-11-30,20,", "Cy, week of 2026-11-30: that week is already entered"),
+    ("", "cy,2026-11-23,20,", "cy, week of 2026-11-23: no contract covers that week"),
   )
 
   with_example(() => {
@@ -90,6 +91,60 @@ test "a space around a name doesn't end the contract that it renews" with scenar
       """
 
     expect run() == CommandResult { stdout: expected }
+  })
+}
+
+// Runs the command on two contracts with these names, of which the second follows the first.
+fn run_renewal(first: Str, second: Str, options: Str = "--through 2026-07-06") -> CommandResult {
+  write_file(
+    "contracts",
+    """
+      worker,first_week,last_week,weekly_hours
+      {first},2026-06-01,2026-06-29,40
+      {second},2026-07-06,,40
+      """,
+  )
+  write_file("timesheet", "worker,week,worked,asked_by\n{first},2026-06-08,30,worker\n")
+  run_command("contracts timesheet --ceiling 10 --pay-after 20 --forgive-after 8 {options}")
+}
+
+test "a renewal under a look-alike name is refused, even before it begins" with scenarios {
+  (first, second) = each(
+    ("Cy", "cy"),
+    ("Jos\u{e9}", "Jose\u{301}"),
+    ("Ann Lee", "Ann  Lee"),
+    ("Ann Lee", "Ann\u{a0}Lee"),
+    ("Ann", "Ann\u{200b}"),
+    ("ANN  LEE", "Ann Lee"),
+  )
+
+  through = each("2026-07-06", "2026-06-08")
+  with_example(() => {
+    expect run_renewal(first, second, "--through {through}") == CommandResult {
+      exit_code: 1,
+      stderr: "hours-bank: contracts: \"{first}\" on line 2 and \"{second}\" on line 3 look alike. "
+        + "Spell them the same, or tell two people apart by an initial or a number\n",
+    }
+  })
+}
+
+test "an accent, or a space inside a word, makes another worker" with scenarios {
+  (first, second) = each(("Jose", "Jos\u{e9}"), ("Ann Lee", "AnnLee"))
+  with_example(() => {
+    expect rows_of(run_renewal(first, second, "--through 2026-07-06 --statement")) == [
+      "{first} 2026-06-08 worker -10:00 - - - - - -10:00",
+      "{first} 2026-06-29 - - - - - - 10:00 0:00",
+    ]
+    expect rows_of(run_renewal(first, second))
+      == ["{first} - - - - - -", "{second} - - - 10:00 - -"]
+  })
+}
+
+test "a no-break space after a name is no look-alike, but the same worker" with scenarios {
+  with_example(() => {
+    expect rows_of(run_renewal("Ann", "Ann\u{a0}")) == ["Ann - - 10:00 20:00 - -"]
+    expect rows_of(run_renewal("Ann", "Ann\u{a0}", "--through 2026-07-06 --statement"))
+      == ["Ann 2026-06-08 worker -10:00 - - - - - -10:00"]
   })
 }
 
@@ -154,13 +209,17 @@ fn write_files(staff: Staff) {
   write_file("timesheet", "worker,week,worked,asked_by\n" + timesheet_rows.join(""))
 }
 
-// The rows under the heading, with one space between their cells.
 fn printed_rows(staff: Staff, options: Str = "") -> List<Text> {
   answer = run_command(
     "contracts timesheet --through {week(staff.through)} --ceiling {clock(staff.ceiling)} "
       + "--pay-after {staff.pay_after_weeks} --forgive-after {staff.forgive_after_weeks} {options}"
   )
 
+  rows_of(answer)
+}
+
+// The rows under the heading, with one space between their cells.
+fn rows_of(answer: CommandResult) -> List<Text> {
   expect answer.exit_code == 0 and answer.stderr == ""
   answer.stdout.lines()[1..].map(line => line.words().list().join(" "))
 }
