@@ -41,3 +41,78 @@ test "a bad cell is refused with its line and column" {
   expect refusal_of("Ann,2026-06-01,40,boss")
     == "asked_by: must be one of the allowed values (employer, worker), on line 2"
 }
+
+// The spellings in each list look alike, and none looks like one in another list.
+const people: List<List<Text>> = [
+  [
+    "Ann Lee",
+    "ANN  LEE",
+    "ann\u{a0}lee",
+    "Ann\t\u{3000}Lee",
+    "Ann \u{200b} Lee",
+    "Ann Lee \u{2060}",
+  ],
+  ["AnnLee", "Ann\u{200b}Lee", "Ann\u{ad}lee", "\u{feff}AnnLee", "\u{3164} AnnLee\u{fe0f}"],
+  ["Jos\u{e9}", "Jose\u{301}", "JOS\u{c9}", "Jose\u{34f}\u{301}"],
+  ["Jose", "JOSE", "Jo\u{200d}se"],
+  ["L\u{1ec7}", "Le\u{323}\u{302}", "LE\u{302}\u{323}", "Le\u{302}\u{34f}\u{323}"],
+  ["Strau\u{df}", "STRAUSS", "STRAU\u{1e9e}"],
+  ["\u{39f}\u{3c2}", "\u{39f}\u{3a3}", "\u{3bf}\u{3c3}"],
+  ["Isik", "ISIK"],
+  ["Is\u{131}k"],
+  ["\u{ff2a}ose"],
+  ["\u{200b}", "\u{200c} \u{200d}"],
+]
+
+fn contracts_refusal(text: Str) -> Text? {
+  _ = parse_contracts(text) catch e { return "{e}" }
+  none
+}
+
+fn look_alikes(first: Str, first_line: Int, second: Str, second_line: Int) -> Text {
+  "\"{first}\" on line {first_line} and \"{second}\" on line {second_line} look alike. "
+    + "Spell them the same, or tell two people apart by an initial or a number"
+}
+
+// Each of the `hired` is a person's number and a spelling of their name.
+fn check_names(hired: [(Int, Text)]) {
+  text = "worker,first_week,last_week,weekly_hours\n"
+    + hired.map(((_, name)) => "{name},2026-06-01,,40\n").join("")
+  for second, (person, name) in hired {
+    first = hired[..second].find_where(row => row.0 == person and row.1 != name) else continue
+    expect contracts_refusal(text) == look_alikes(hired[first].1, first + 2, name, second + 2)
+    return
+  }
+
+  expect parse_contracts(text).map(row => row.worker) == hired.map(row => row.1)
+}
+
+test "two spellings are refused just if they look alike" {
+  (one, other) = (each(0..people.size), each(0..people.size))
+  for first in people[one] {
+    for second in people[other] { check_names([(one, first), (other, second)]) }
+  }
+}
+
+test "the first spelling to look like an earlier one is refused" (picks: List<(u8, u8)>) {
+  check_names(picks.map(((who, how)) => {
+    person = Int(who) % people.size
+    (person, people[person][Int(how) % people[person].size])
+  }))
+}
+
+test "the lines of look-alikes count blank rows, and line breaks in cells" {
+  lines: List<Text> = [
+    "\u{feff}note, worker ,first_week,last_week,weekly_hours",
+    "",
+    "\"two",
+    "lines\",Bo,2026-06-01,,40",
+    ",,,,",
+    ", Cy\u{a0},2026-06-01,2026-06-01,40",
+    ",Cy,2026-06-08,2026-06-08,40",
+    ",,,,",
+    ",cy,2026-06-15,,40",
+    ",bo,2026-06-15,,40",
+  ]
+  expect contracts_refusal(lines.join(each("\n", "\r\n"))) == look_alikes("Cy", 6, "cy", 9)
+}

@@ -8,6 +8,7 @@ import ./hours_bank/hotel
 import ./hours_bank/terms { Limits }
 import ./hours_bank/week { Week }
 import ./input
+import ./names
 import ./report
 
 // Reports each worker's banked hours, their next forced payout, and how many more hours a manager
@@ -34,6 +35,19 @@ Options is cli.Cli {
 type BadInput { message: Text }
 
 fn make_report(options: Options) -> Text {
+  // Neither table has two workers whose names look alike.
+  claim before report.balances(accounts) {
+    every one, _ in accounts {
+      every other, _ in accounts { one == other or names.key(one) != names.key(other) }
+    }
+  }
+
+  claim before report.statement(accounts) {
+    every one, _ in accounts {
+      every other, _ in accounts { one == other or names.key(one) != names.key(other) }
+    }
+  }
+
   contracts = read_file(options.contracts, input.parse_contracts)
   timesheet = read_file(options.timesheet, input.parse_timesheet)
   limits = Limits {
