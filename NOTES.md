@@ -1,7 +1,7 @@
 # Notes
 
 ## Open questions
-- **Should names that look alike be refused?** Here `Cy` and `cy` are two workers, and so are two spellings of `José` that differ only in how the accent is stored. If a renewal has the other spelling, the first contract ends as a leaving, and what the worker owes is deducted. It's refused only if a timesheet row then has no contract. The alternative is to refuse such contracts, which would also stop two real people whose names differ only in case.
+None.
 
 ## Rules that must always hold
 1. Every extra minute that I work is still banked, taken off or paid, and only one of these.
@@ -12,6 +12,7 @@
 6. The report can be relied on. Its next payout happens unless I work a short week, whoever asks for it, and a manager can ask for just the hours that it gives without going over the ceiling.
 7. I'm never charged for time off that my extra hours would have covered, had the hotel's short weeks not used them. README.md gives one limit to this.
 8. Time off that I was spared never uses up my later extra hours in the recount, so I'm not charged for it afterwards.
+9. The command never reports two workers whose names look alike.
 
 ## Other rules
 - An employer's short week uses banked hours, and later extra hours make up what's left. Those count as taken off, so they aren't also paid as overtime.
@@ -26,5 +27,8 @@
 - If the worker leaves by the time the next payout is due, that payout is the whole bank, in their last week, and further extra hours add to it.
 - "May ask" is 0 for someone with no contract in the coming week. It never takes that week past 168 hours, but knows nothing of legal limits.
 - Rows may be in any order. Those after `--through` are left out, as is anyone who won't have begun by the week after it.
-- Names must match exactly, apart from spaces of any kind around them.
-- One mistake stops the whole report: overlapping contracts, a week entered twice or with no contract, a difference with no asker, more than 168 hours in a week, or decimal hours.
+- Spaces of any kind around a name are dropped, and what's left can't be empty.
+- Case is ignored by Unicode's full default folding, so `Strauß` and `STRAUSS` look alike, and the Turkish `Işık` and `IŞIK` don't.
+- Invisible characters are left out before spaces are compared, so `Ann` looks like `Ann` followed by a space and U+200B.
+- Look-alike names are reported once every row of the contracts can be read, and before any other mistake. A name's line is the one on which its row begins.
+- One mistake stops the whole report: look-alike names, overlapping contracts, a week entered twice or with no contract, a difference with no asker, more than 168 hours in a week, or decimal hours.

@@ -40,9 +40,22 @@ Write a week as the date of its Monday, and hours as `40` or `38:30`. Count paid
 
 The command exits with 1 for a mistake in a file, 2 for a bad option or a file that's unreadable or isn't UTF-8, 3 if its output was lost, and 141 if its reader went away, as `head` does.
 
+### Names that look alike
+
+A renewal under another spelling would count as leaving, and what the worker owes would be deducted. So the command refuses contracts with two names that look alike, whatever their dates and `--through`. Two names look alike if they aren't the same once the spaces around them are dropped, and yet differ only in one or more of these:
+
+- upper and lower case, by Unicode's default rules
+- whether an accented letter is stored as one character or several
+- the kind or number of spaces between two words
+- invisible characters, which Unicode calls default ignorable
+
+It prints no report, exits with 1, and gives both spellings and the line on which each first appears. Of several pairs, it gives the one whose second spelling comes first. It never merges names or changes how they print, and a timesheet row must match its contract's name exactly.
+
+**A limit:** any other misspelling on a renewal is still a new worker. Accents count, so `Jose` and `José` are two. And two people whose names look alike must be told apart by an initial or a number.
+
 ## The library
 
-It's in src/hours_bank/, counts in minutes, and uses no files or clock. To use it in another project, run this there, with a scope of your own in place of `hotel`:
+It's in src/hours_bank/, counts in minutes, and uses no files or clock. It takes names as exact keys, so they may be staff numbers or codes, and it doesn't refuse look-alikes. To use it in another project, run this there, with a scope of your own in place of `hotel`:
 
     stet add PATH/src/hours_bank hotel/hours_bank
 
@@ -59,7 +72,12 @@ It's in src/hours_bank/, counts in minutes, and uses no files or clock. To use i
 
 ## What's proved
 
-These hold for any limits and any run of weeks, in every call that returns. The proofs reach from the lists that `hotel.settle` is given to the values that its accounts report. They don't cover the text on either side.
+These hold for any limits and any run of weeks, in every call that returns. The proofs reach from the lists that `hotel.settle` is given to the values that its accounts report. They don't cover the text on either side, apart from these rules on names.
+
+**Names**
+
+- The command never prints a table with two workers whose names have the same key. That the key ignores just the four kinds of difference above is only tested.
+- The search for look-alikes finds a pair only if they differ and have the same key, and finds the one whose second spelling comes first.
 
 **The staff**
 
@@ -91,6 +109,6 @@ The rules about many weeks are in src/hours_bank/laws.stet and account_laws.stet
 
 - Turning dates into weeks and back. The proofs know a week by its number.
 - Reading the options and the files, printing the tables, and the exit codes. Both of the command's tables are compared with a model that follows each minute, on drawn staffs of several workers with gaps, changes of hours and shuffled rows.
-- The order of the workers, and which worker, week and reason a refusal names.
+- The order of the workers, and which worker, week, line and reason a refusal names.
 
 That totals fit their number types is checked at run time.

@@ -6,6 +6,7 @@ import ./hours_bank/contracts { Contract }
 import ./hours_bank/hotel { StaffContract, WorkedWeek }
 import ./hours_bank/terms { Party }
 import ./hours_bank/week { Week, minutes_in_a_week }
+import ./names
 
 data Name { trimmed: Text }
 
@@ -32,8 +33,35 @@ data TimesheetRow { worker: Name, week: Week, worked: WeekHours, asked_by: Party
 ContractRow is csv.Csv
 TimesheetRow is csv.Csv
 
+const trimming = csv.RecordOptions { trim_cells: true }
+
+// A name, and the line of the contracts on which it first appears.
+pub data Spelling { name: Text, line: Size }
+pub data LookAlikes { first: Spelling, second: Spelling }
+
+pub LookAlikes is Shown {
+  fn text(self) -> Text {
+    "\"{@first.name}\" on line {@first.line} and \"{@second.name}\" on line {@second.line} "
+      + "look alike. Spell them the same, or tell two people apart by an initial or a number"
+  }
+}
+
 pub fn parse_contracts(text: Str) -> List<StaffContract> {
-  csv.decode<ContractRow>(text, ',', csv.RecordOptions { trim_cells: true }).map(row => {
+  claim if succeeds {
+    every one in result {
+      every other in result {
+        one.worker == other.worker or names.key(one.worker) != names.key(other.worker)
+      }
+    }
+  }
+
+  rows = csv.decode<ContractRow>(text, ',', trimming)
+  workers = rows.map(row => row.worker.trimmed)
+  if names.find_look_alikes(workers) is some((first, second)) {
+    fail LookAlikes { first: locate(workers[first], text), second: locate(workers[second], text) }
+  }
+
+  rows.map(row => {
     contract = Contract {
       first_week: row.first_week,
       last_week: row.last_week,
@@ -44,8 +72,20 @@ pub fn parse_contracts(text: Str) -> List<StaffContract> {
   })
 }
 
+// `csv.decode` gives no lines, so this reads the contracts again.
+fn locate(name: Str, text: Str) -> Spelling {
+  var reader = csv.named_reader(text, ',')
+  while reader.next() {
+    // Only a blank row, which `csv.decode` skipped, can fail here.
+    row = reader.decode<ContractRow>(trimming) catch _ { continue }
+    if row.worker.trimmed == name { return Spelling { name, line: reader.line } }
+  }
+
+  panic("the name was read from these contracts")
+}
+
 pub fn parse_timesheet(text: Str) -> List<WorkedWeek> {
-  csv.decode<TimesheetRow>(text, ',', csv.RecordOptions { trim_cells: true }).map(row => {
+  csv.decode<TimesheetRow>(text, ',', trimming).map(row => {
     WorkedWeek {
       worker: row.worker.trimmed,
       week: row.week,

@@ -60,6 +60,16 @@ fn make_report(options: Options) -> Text {
     fail BadInput { message: "{problem}" }
   }
 
+  prove every worker, _ in accounts {
+    any row in contracts { row.worker == worker }
+  }
+
+  prove every one in contracts {
+    every other in contracts {
+      one.worker == other.worker or names.key(one.worker) != names.key(other.worker)
+    }
+  }
+
   if options.statement { report.statement(accounts) } else { report.balances(accounts) }
 }
 

@@ -8,3 +8,36 @@ pub fn key(name: Str) -> Text {
   visible = unicode.split_where(name, unicode.is_default_ignorable).join("")
   unicode.name_key(unicode.words(visible).join(" "))
 }
+
+// Finds the first name that looks like an earlier one. Returns the position at which that earlier
+// one first appears, and then its own.
+pub fn find_look_alikes(names: [Text]) -> (Size, Size)? {
+  claim if result is some((first, second)) {
+    first < second < names.size
+      and names[first] != names[second]
+      and key(names[first]) == key(names[second])
+      and not names[..first].has(names[first])
+  }
+
+  // No two look alike before that, or anywhere if none is found.
+  spec end = if result is some((_, second)) { second } else { names.size }
+  claim every i in 0..end {
+    every j in 0..end { names[i] == names[j] or key(names[i]) != key(names[j]) }
+  }
+
+  var first_with = Map<Text, Size>()
+  for at, name in names {
+    invariant every known, first in first_with {
+      first < at and key(names[first]) == known and not names[..first].has(names[first])
+    }
+
+    invariant every i in 0..at {
+      first_with.get(key(names[i])) is some(first) and names[first] == names[i]
+    }
+
+    first = first_with.get_or_insert(key(name), at)
+    if names[first] != name { return (first, at) }
+  }
+
+  none
+}

@@ -30,6 +30,15 @@ test "$(tr -s ' ' < balances | grep -c ' 80:00 - - - 5:00 2036-09-22$')" = 1000
 run --through 2036-09-15 --statement > statement
 test "$(tr -s ' ' < statement | grep -c ' employer +5:00 - 5:00 - - - 80:00$')" = 110000
 
+# A look-alike is refused, however far it is from the first spelling.
+(cat contracts.csv; echo 'W0,2040-01-02,,40') > renewed.csv
+status=0
+"$PROGRAM" renewed.csv timesheet.csv --ceiling 80 --pay-after 26 --forgive-after 0 \
+  --through 2026-04-06 > balances 2> errors || status=$?
+test "$status" = 1
+test ! -s balances
+grep -q '^hours-bank: renewed.csv: "w0" on line 2 and "W0" on line 1002 look alike' errors
+
 # A table that can't be written isn't passed off as complete.
 if [ -w /dev/full ]; then
   status=0
