@@ -76,6 +76,7 @@ These hold for any limits and any run of weeks, in every call that returns. The 
 
 **Names**
 
+- A name that's read from either file is never blank, once the spaces around it are dropped.
 - The command never prints a table with two workers whose names have the same key. That the key ignores just the four kinds of difference above is only tested.
 - The search for look-alikes finds a pair only if they differ and have the same key, and finds the one whose second spelling comes first.
 

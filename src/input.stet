@@ -8,7 +8,9 @@ import ./hours_bank/terms { Party }
 import ./hours_bank/week { Week, minutes_in_a_week }
 import ./names
 
-data Name { trimmed: Text }
+type Name { trimmed: Text }
+  // A name is never blank: it isn't empty, and isn't just spaces of any kind.
+  claim not unicode.trim(@trimmed).is_empty()
 
 Name is Shown {
   fn text(self) -> Text { @trimmed }
