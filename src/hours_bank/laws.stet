@@ -99,6 +99,7 @@ internal fn no_more_is_spared_than_is_due(limits: Limits, history: [Step]) -> Bo
     prove recount.banked.follows(banked, added)
     proof lots.stay_alike(cover, bank.recount.cover, banked, recount.banked, added)
 
+    prove recount.worker_shortfall + recounted.deducted == owed by { cases step.difference }
     if recount.worker_shortfall + recounted.deducted != owed { return false }
 
     :shortfall(time_off, :worker) = step.difference else continue
@@ -138,7 +139,20 @@ internal fn final_pay_credits_recent_hours(take bank: Bank, weeks: [Difference])
     weeks_left = weeks.size - 1 - at
     prove bank.actual.worker_shortfall - bank.recount.cover.left_after(weeks_left)
       <= time_off - recent_extra
+    spec cover = bank.recount.cover
+    spec added = max(min(difference.extra(), bank.room()) - bank.actual.worker_shortfall, 0)
     outcome = bank.settle_week(difference, is_leaving: weeks_left == 0)
+
+    // The cover that will last until the worker leaves gains this week's, if that's recent enough.
+    prove if weeks_left > 0 {
+      bank.recount.cover.left_after(weeks_left - 1)
+        == if weeks_left <= cover.lifetime {
+          min(bank.recount.cover.total, cover.left_after(weeks_left) + added)
+        } else {
+          0
+        }
+    }
+
     if difference is :shortfall(minutes, :worker) { time_off += minutes }
     if weeks_left <= bank.actual.limits.pay_after_weeks {
       recent_extra += difference.extra() - outcome.over_ceiling
