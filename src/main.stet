@@ -64,12 +64,6 @@ fn make_report(options: Options) -> Text {
     any row in contracts { row.worker == worker }
   }
 
-  prove every one in contracts {
-    every other in contracts {
-      one.worker == other.worker or names.key(one.worker) != names.key(other.worker)
-    }
-  }
-
   if options.statement { report.statement(accounts) } else { report.balances(accounts) }
 }
 

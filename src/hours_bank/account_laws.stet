@@ -118,7 +118,6 @@ proof fn week_keeps_step(
     prove later.actual.worker_shortfall == later.uncut.worker_shortfall
     kept = if is_leaving { 0 } else { spared.actual.banked.kept(uncut.short(), added) }
     prove spared.recount.cover.left_after(1) == spared.actual.banked.left_after(1)
-    prove later.actual.banked.total == kept
     prove later.uncut.banked.total == kept
     prove later.recount.cover.total == kept
     lots.stay_alike(

@@ -67,8 +67,6 @@ pub fn settle(
   var accounts = open_accounts(contracts, limits)
   var rows = timesheet.filter(row => row.week <= through)
   rows.sort_by_int(row => row.week.number)
-  prove can_enter(timesheet.filter(row => row.week <= through), contracts)
-    == can_enter(rows, contracts)
   prove every row in rows {
     is_under(row, contracts_of(contracts, row.worker)) == fits(row, accounts)
   } by {

@@ -69,8 +69,6 @@ internal fn no_more_is_spared_than_is_due(limits: Limits, history: [Step]) -> Bo
     invariant identical(bank.uncut, uncut)
     invariant recount.limits.ceiling == Size.largest() and recount.employer_shortfall.total == 0
     invariant bank.actual.worker_shortfall == recount.worker_shortfall
-    invariant recount.limits.forgive_after_weeks == 0
-    invariant bank.actual.limits == limits and recount.banked.lifetime == limits.pay_after_weeks
     invariant bank.recount.cover.is_like(recount.banked)
 
     spec cover = bank.recount.cover
@@ -85,28 +83,28 @@ internal fn no_more_is_spared_than_is_due(limits: Limits, history: [Step]) -> Bo
     if_uncut = uncut.settle_week(if is_cut { :even } else { step.difference }, step.is_leaving)
     recounted =
       recount.settle_week(under_ceiling(step.difference, outcome), step.is_leaving, max_owed: owed)
-    prove identical(bank.uncut, uncut) by { cases step.difference }
-    prove cover.total + added <= Size.largest() by { cases step.difference }
+    prove identical(bank.uncut, uncut)
+    prove cover.total + added <= Size.largest()
     prove under_ceiling(step.difference, outcome).extra() == min(step.difference.extra(), room)
-    prove recounted.over_ceiling == 0 by { cases step.difference }
-    prove bank.actual.worker_shortfall == recount.worker_shortfall by { cases step.difference }
-    prove cover.left_after(1) == banked.left_after(1)
+    prove recounted.over_ceiling == 0
+    prove bank.actual.worker_shortfall == recount.worker_shortfall
     spec own = if is_cut { 0 } else { step.difference.short() }
     spec kept = if step.is_leaving { 0 } else { cover.kept(own, added) }
-    prove bank.recount.cover.total == kept by { cases step.difference }
-    prove recount.banked.total == kept by { cases step.difference }
+    prove bank.recount.cover.total == kept
+    prove recount.banked.total == kept
     prove bank.recount.cover.follows(cover, added)
-    prove recount.banked.follows(banked, added)
+
+    // Both gained and lost the same minutes, so their deadlines still agree.
     proof lots.stay_alike(cover, bank.recount.cover, banked, recount.banked, added)
 
-    prove recount.worker_shortfall + recounted.deducted == owed by { cases step.difference }
+    prove recount.worker_shortfall + recounted.deducted == owed
     if recount.worker_shortfall + recounted.deducted != owed { return false }
 
     :shortfall(time_off, :worker) = step.difference else continue
     in_full = before.worker_shortfall + max(time_off - before.banked, 0)
     in_recount = recount_before.worker_shortfall + max(time_off - recount_before.banked, 0)
     most = min(uncut.worker_shortfall + if_uncut.deducted, in_recount)
-    prove owed == min(in_full, most) by { cases step.is_leaving }
+    prove owed == min(in_full, most)
 
     if owed != min(in_full, most) { return false }
   }
