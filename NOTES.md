@@ -4,7 +4,7 @@
 None.
 
 ## Rules that must always hold
-1. Every extra minute that I work is still banked, taken off or paid, and only one of these.
+1. Every extra minute that I work is still banked, taken off or paid, and only one of these. README.md gives the limit for hours that were paid ahead.
 2. A shortfall that my employer caused never reduces my pay: no more is deducted than if none of my weeks had been cut.
 3. My bank never holds more than its ceiling. Hours above it are overtime in the week that I work them.
 4. Banked hours are paid, and my employer's shortfalls are forgiven, when their time is up.
@@ -13,6 +13,9 @@ None.
 7. I'm never charged for time off that my extra hours would have covered, had the hotel's short weeks not used them. README.md gives one limit to this.
 8. Time off that I was spared never uses up my later extra hours in the recount, so I'm not charged for it afterwards.
 9. The command never reports two workers whose names look alike.
+10. However my hours are corrected, after each pay run I've been paid exactly my overtime so far, plus what's paid ahead. No run pays more than is unpaid.
+11. After each pay run, what's been taken from my pay is exactly what my statement deducts.
+12. Any pay run can be appended to its record, and read back for the next.
 
 ## Other rules
 - An employer's short week uses banked hours, and later extra hours make up what's left. Those count as taken off, so they aren't also paid as overtime.
@@ -32,3 +35,10 @@ None.
 - Invisible characters are left out before spaces are compared, so `Ann` looks like `Ann` followed by a space and U+200B.
 - Look-alike names are reported once every row of the contracts can be read, and before any other mistake. A name's line is the one on which its row begins.
 - One mistake stops the whole report: look-alike names, overlapping contracts, a week entered twice or with no contract, a difference with no asker, more than 168 hours in a week, or decimal hours.
+- The record's columns go by name, as in the other files, and others may be added. Each header holds for the rows below it, so a run can be appended to a record whose columns are in another order.
+- A run can be appended to a record whose last line has no line break.
+- A run prints names as they are, even one that a spreadsheet would take for a formula, since it has to be read back.
+- A run with no rows leaves no date in the record, so it doesn't move the line between `back_pay` and `overtime`, and can be run again.
+- Taken is only refused if it's negative over the whole record, so a refund may be dated before its deduction.
+- A worker whose paid or taken is above 2^56 minutes is a mistake in the record, since a run couldn't print it.
+- `--paid` alone adds no worker to the balances, so what was paid ahead to someone who hasn't begun shows only in a run.
