@@ -2,6 +2,7 @@
 // this file's name, and callers import these modules:
 // - hotel settles a whole staff.
 // - account keeps one worker's hours, and gives the report.
+// - payroll compares the accounts with the record of earlier pay runs.
 // - contracts, terms and week have the values that those take and return.
 
 pub module
