@@ -25,6 +25,7 @@ pub type Mistake =
   | repeated(worker: Text, through: Week)
   | over_refunded(worker: Text)
   | too_large(worker: Text)
+  | already_run(worker: Text, through: Week)
 
 pub Mistake is Shown {
   fn text(self) -> Text {
@@ -33,8 +34,62 @@ pub Mistake is Shown {
       :repeated(worker, through) => "{worker}: there are two rows through {through}"
       :over_refunded(worker) => "{worker}: more is refunded than was deducted"
       :too_large(worker) => "{worker}: the hours add up to more than can be counted"
+      :already_run(worker, through) =>
+        "{worker}: there's a row through {through}, so the next run has to be through a later week"
     }
   }
+}
+
+// Returns the run through this week, in the order in which the contracts name the workers. The
+// accounts are what `hotel.settle` gives for the same contracts and week.
+pub fn next_run(
+  contracts: [StaffContract],
+  accounts: Map<Text, Account>,
+  record: [PayRow],
+  through: Week,
+) -> List<PayRow> fails Mistake {
+  require every _, account in accounts { account.coming_week.number == through.number + 1 }
+
+  histories = split_by_worker(contracts, record)
+  if record.first_where(row => row.through >= through) is some(row) {
+    fail :already_run(row.worker, row.through)
+  }
+
+  last_run = record.map(row => row.through).max()
+  var run = List<PayRow>()
+  for worker, history in histories {
+    // Someone who hasn't begun has no account, but may have been paid before that was corrected.
+    entries: [Entry] = if accounts.get(worker) is some(account) { account.entries } else { [] }
+    row = next_row(worker, entries, history, last_run, through)
+    if row.is_news(history) { run.push(row) }
+  }
+
+  run
+}
+
+fn next_row(
+  worker: Str,
+  entries: [Entry],
+  history: [PayRow],
+  last_run: Week?,
+  through: Week,
+) -> PayRow {
+  covered = entries.filter(entry => last_run is some(last) and entry.week <= last)
+  back_pay = excess(earned(covered), paid(history))
+  PayRow {
+    worker,
+    through,
+    overtime: excess(earned(entries), paid(history)) - back_pay,
+    back_pay,
+    deduct: excess(deducted(entries), taken(history)),
+    refund: excess(taken(history), deducted(entries)),
+    paid_ahead: excess(paid(history), earned(entries)),
+  }
+}
+
+fn PayRow.is_news(self, history: [PayRow]) -> Bool {
+  @overtime + @back_pay + @deduct + @refund > 0
+    or @paid_ahead != (history.max_by(row => row.through)?.paid_ahead else 0)
 }
 
 // Returns how far each account's worker was paid ahead, by the rows for the weeks that it has
@@ -49,7 +104,7 @@ pub fn paid_ahead(
   for worker, account in accounts {
     history = histories.get(worker) else panic("the accounts come from these contracts")
     so_far = history.filter(row => row.through < account.coming_week)
-    ahead[worker] = Minutes(max(paid(so_far) - earned(account.entries), 0))
+    ahead[worker] = excess(paid(so_far), earned(account.entries))
   }
 
   ahead
@@ -81,3 +136,6 @@ fn paid(history: [PayRow]) -> i128 { history.sum(row => i128(row.overtime + row.
 fn taken(history: [PayRow]) -> i128 { history.sum(row => i128(row.deduct - row.refund)) }
 
 fn earned(entries: [Entry]) -> Minutes { entries.sum(entry => entry.outcome.overtime()) }
+fn deducted(entries: [Entry]) -> Minutes { entries.sum(entry => entry.outcome.deducted) }
+
+fn excess(amount: i128, over: i128) -> Minutes { Minutes(max(amount - over, 0)) }

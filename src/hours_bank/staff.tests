@@ -72,7 +72,7 @@ fn Slot.change(self) -> Int {
 
 fn name(number: Int) -> Text { "w{number}" }
 
-fn Staff.shuffled<T: Owned>(self, take rows: List<T>) -> List<T> {
+pub fn Staff.shuffled<T: Owned>(self, take rows: List<T>) -> List<T> {
   var rng = random.new(@seed)
   rng.shuffle(edit rows)
   rows
