@@ -8,15 +8,15 @@ import ./hours_bank/terms { Party }
 import ./hours_bank/week { Week, minutes_in_a_week }
 import ./names
 
-type Name { trimmed: Text }
+pub type Name { pub readonly trimmed: Text }
   // A name is never blank: it isn't empty, and isn't just spaces of any kind.
   claim not unicode.trim(@trimmed).is_empty()
 
-Name is Shown {
+pub Name is Shown {
   fn text(self) -> Text { @trimmed }
 }
 
-Name is FromText {
+pub Name is FromText {
   misfit = "can't be blank"
 
   // `trim_cells` leaves a no-break space, which would make a second worker who looks the same.

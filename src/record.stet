@@ -1,0 +1,95 @@
+// Writes a pay run, and reads the record to which runs are appended. `csv.decode` can't read that,
+// since each run brings a header of its own, and the record may have begun with other columns.
+import csv
+import ./hours { Hours }
+import ./hours_bank/payroll { PayRow }
+import ./hours_bank/week { Week }
+import ./input { Name }
+
+const columns: List<Text> = [
+  "worker", "through", "overtime", "back_pay", "deduct", "refund", "paid_ahead",
+]
+
+pub fn format(run: [PayRow]) -> Text {
+  var out = csv.Writer.for_programs(',', line_ending: :lf)
+  out.write_row(columns)
+  for row in run {
+    amounts = [row.overtime, row.back_pay, row.deduct, row.refund, row.paid_ahead]
+    out.write_row([row.worker, "{row.through}"] + amounts.map(minutes => hours.format(minutes)))
+  }
+
+  out.take_text()
+}
+
+pub type Unreadable = no_header(line: Size) | bad_cell(line: Size, column: Text, misfit: Text)
+
+pub Unreadable is Shown {
+  fn text(self) -> Text {
+    match self {
+      :no_header(line) => "expected the header {columns.join(",")}, on line {line}"
+      :bad_cell(line, column, misfit) => "{column}: {misfit}, on line {line}"
+    }
+  }
+}
+
+// Each header holds for the rows below it.
+pub fn parse(text: Str) -> List<PayRow> {
+  var reader = csv.reader(text, ','), header = List<Text>(), rows = List<PayRow>()
+  var first_width = 0
+  while reader.next() {
+    line = reader.line
+    cells = reader.row.map(cell => Text(cell.trim()))
+    joined = before_appended_header(cells, header)
+    own = joined else cells
+    if header.is_empty() { first_width = own.size }
+
+    // A wider header may be a broken row with a run appended, and skipping that would pay it again.
+    if is_header(own) and own.size <= first_width {
+      header = own
+    } else if header.is_empty() {
+      fail Unreadable.no_header(line)
+    } else if own.size != header.size {
+      fail csv.ParseError { line, kind: :wrong_cell_count }
+    } else if own.any(cell => not cell.is_empty()) {
+      rows.push(Row { header, cells: own, line }.decode())
+    }
+
+    if joined is not none { header = columns }
+  }
+
+  if header.is_empty() { fail Unreadable.no_header(1) }
+  rows
+}
+
+fn is_header(cells: [Text]) -> Bool {
+  columns.all(column => cells.count(cell => cell == column) == 1)
+}
+
+// If the record didn't end in a line break, the next run's header goes on from its last cell. This
+// returns such a line's cells as they were before that.
+fn before_appended_header(cells: [Text], header: [Text]) -> List<Text>? {
+  joint = try Size.of(cells.size - columns.size)
+  if cells[joint + 1..] != columns[1..] { return none }
+  last = try cells[joint].strip_suffix(columns[0])
+  own = cells[..joint] + [Text(last.trim())]
+  if own.size == header.size or is_header(own) { own } else { none }
+}
+
+type Row { header: [Text], cells: [Text], line: Size }
+
+fn Row.decode(self) -> PayRow {
+  PayRow {
+    worker: @read<Name>("worker").trimmed,
+    through: @read<Week>("through"),
+    overtime: @read<Hours>("overtime").minutes,
+    back_pay: @read<Hours>("back_pay").minutes,
+    deduct: @read<Hours>("deduct").minutes,
+    refund: @read<Hours>("refund").minutes,
+    paid_ahead: @read<Hours>("paid_ahead").minutes,
+  }
+}
+
+fn Row.read<T: FromText>(self, column: Text) -> T {
+  at = @header.find(column) else panic("a header has every column")
+  T.read(@cells[at]) else fail Unreadable.bad_cell(@line, column, T.misfit)
+}

@@ -1,0 +1,110 @@
+import ./hours_bank/helpers { week }
+import ./hours_bank/terms { Minutes }
+
+const header = "worker,through,overtime,back_pay,deduct,refund,paid_ahead"
+const anns_line = "Ann,2026-06-01,1:00,0:02,0:03,0:04,0:05"
+
+fn anns_row() -> PayRow {
+  PayRow {
+    worker: "Ann",
+    through: week(0),
+    overtime: 60,
+    back_pay: 2,
+    deduct: 3,
+    refund: 4,
+    paid_ahead: 5,
+  }
+}
+
+expect format([]) == "{header}\n"
+expect format([anns_row()]) == "{header}\n{anns_line}\n"
+expect parse(header) == []
+
+test "a record may be as a spreadsheet saved it" {
+  lines: List<Text> = [
+    "\u{feff}note, worker ,through,overtime,back_pay,deduct,refund,paid_ahead",
+    "",
+    "by hand, Ann\u{a0}, 2026-06-01, 1 ,0:02,0:03,0:04,0:05",
+    ",,,,,,,",
+    ",\"worker\",through,overtime,back_pay,deduct,refund,paid_ahead",
+    ",{anns_line}",
+  ]
+  expect parse(lines.join(each("\n", "\r\n"))) == [anns_row(), anns_row()]
+}
+
+test "a run can be appended, whatever the record's columns and however it ends" {
+  (first_header, line) = each(
+    (header, anns_line),
+    ("{header},note", "{anns_line},"),
+    ("note,{header}", "a worker,{anns_line} "),
+    (
+      "through,paid_ahead,refund,deduct,back_pay,overtime,worker",
+      "2026-06-01,0:05,0:04,0:03,0:02,1,Ann",
+    ),
+  )
+
+  ending = each("\n", "\r\n", "")
+  run = format([anns_row()])
+  expect parse("{first_header}{ending}{run}") == [anns_row()]
+  expect parse("{first_header}\n{line}{ending}{run}") == [anns_row(), anns_row()]
+}
+
+test "a name that could be taken for something else reads back" {
+  worker = each("worker", header, "a\n{header}\nb", "Lee, \"Ann\"", "=1+1", "'007", "\u{feff}Ann")
+  run: List<PayRow> = [PayRow { ..anns_row(), worker }]
+  expect parse(format([]) + format(run) + format(run)) == run + run
+}
+
+test "any runs read back as they were written" (runs: List<List<(Text, u16, [Minutes; 5])>>) {
+  var text = format([]), record = List<PayRow>()
+  for drawn in runs {
+    run = drawn.filter_map(((name, number, amounts)) => {
+      [overtime, back_pay, deduct, refund, paid_ahead] = amounts
+      worker = (try Name.read(name)).trimmed
+      PayRow { worker, through: week(number), overtime, back_pay, deduct, refund, paid_ahead }
+    })
+
+    text += format(run)
+    record += run
+  }
+
+  expect parse(text) == record
+}
+
+fn refusal_of(text: Str) -> Text {
+  _ = parse(text) catch e { return "{e}" }
+  "accepted"
+}
+
+test "a record has to begin with a header" {
+  text = each("", "\n", anns_line, "{anns_line}\n{header}", "worker,through", "{header},refund")
+  expect refusal_of(text) == "expected the header {header}, on line 1"
+}
+
+test "a row that can't be read is refused with its line" {
+  ragged = "a row has a different number of cells than the header, on line 4"
+  (line, message) = each(
+    (" ,2026-06-01,0,0,0,0,0", "worker: can't be blank, on line 4"),
+    (
+      "Ann,2026-06-02,0,0,0,0,0",
+      "through: must be the date of a Monday, such as 2026-06-01, on line 4",
+    ),
+    ("Ann,2026-06-01,-4:00,0,0,0,0", "overtime: must be hours, such as 40 or 38:30, on line 4"),
+    ("Ann,2026-06-01,0,0,0,0,", "paid_ahead: must be hours, such as 40 or 38:30, on line 4"),
+    (
+      "worker,through,0,0,0,0,0",
+      "through: must be the date of a Monday, such as 2026-06-01, on line 4",
+    ),
+    ("Ann,2026-06-01,0,0,0,0", ragged),
+    ("Lee, {anns_line}", ragged),
+    ("Ann,2026-06-01,4:0{header}", ragged),
+    ("Ann,2026-06-01,4:00,{header}", ragged),
+    (
+      "A\"{anns_line}",
+      "an unquoted cell contains a quote, on line 4 "
+        + "(put the whole cell in quotes, and double any quote inside it)",
+    ),
+  )
+
+  expect refusal_of("{header}\n{anns_line}\n{header}\n{line}\n") == message
+}
