@@ -1,14 +1,16 @@
 // The command that drives the library in hours_bank/. It saves nothing: each run works out the
-// accounts afresh from the two files.
+// accounts afresh from its files.
 import cli
 import io
 import system
 import ./hours { Hours }
 import ./hours_bank/hotel
+import ./hours_bank/payroll
 import ./hours_bank/terms { Limits }
 import ./hours_bank/week { Week }
 import ./input
 import ./names
+import ./record
 import ./report
 
 // Reports each worker's banked hours, their next forced payout, and how many more hours a manager
@@ -21,6 +23,7 @@ data Options {
   pay_after: Size,      // how long a surplus may stay banked
   forgive_after: Size,  // how long the employer's shortfall stays open
   statement: Bool,      // list what happened in each week instead
+  paid: cli.File?,      // CSV of earlier pay runs, to show what's paid ahead
 }
 
 Options is cli.Cli {
@@ -29,14 +32,15 @@ Options is cli.Cli {
   through as "--through MONDAY",
   ceiling as "--ceiling HOURS",
   pay_after as "--pay-after WEEKS",
-  forgive_after as "--forgive-after WEEKS"
+  forgive_after as "--forgive-after WEEKS",
+  paid as "--paid FILE"
 }
 
 type BadInput { message: Text }
 
 fn make_report(options: Options) -> Text {
   // Neither table has two workers whose names look alike.
-  claim before report.balances(accounts) {
+  claim before report.balances(accounts, _) {
     every one, _ in accounts {
       every other, _ in accounts { one == other or names.key(one) != names.key(other) }
     }
@@ -64,7 +68,12 @@ fn make_report(options: Options) -> Text {
     any row in contracts { row.worker == worker }
   }
 
-  if options.statement { report.statement(accounts) } else { report.balances(accounts) }
+  if options.statement { return report.statement(accounts) }
+  file = options.paid else return report.balances(accounts, none)
+  paid = read_file(file, record.parse)
+  report.balances(accounts, payroll.paid_ahead(contracts, accounts, paid)) catch mistake {
+    fail BadInput { message: "{file}: {mistake}" }
+  }
 }
 
 fn read_file<Row: Owned, E: Shown>(
@@ -75,8 +84,17 @@ fn read_file<Row: Owned, E: Shown>(
   parse(text) catch e { fail BadInput { message: "{file}: {e}" } }
 }
 
+fn read_options() -> Options {
+  options = cli.read<Options>("hours-bank")
+  if options.statement and options.paid is not none {
+    fail cli.invalid("hours-bank", "--paid can't be used with --statement")
+  }
+
+  options
+}
+
 fn main() -> u8 {
-  options = cli.read<Options>("hours-bank") catch e { return cli.report(e) }
+  options = read_options() catch e { return cli.report(e) }
   output = make_report(options) catch e {
     return match e {
       BadInput(bad) => io.report(1, "hours-bank: {system.unquoted_line(bad.message)}")

@@ -260,3 +260,77 @@ test "both tables show what the model gives for a drawn staff" (staff: Staff) wi
     expect printed_rows(staff, "--statement") == summaries.flat_map(statement_rows)
   })
 }
+
+const run_header = "worker,through,overtime,back_pay,deduct,refund,paid_ahead\n"
+
+const first_run =
+  "Ann,2026-06-22,4:00,0:00,0:00,0:00,0:00\nBo,2026-06-22,0:00,0:00,2:30,0:00,0:00\n"
+
+// The three files of a hotel that keeps a record of its pay runs.
+type Books { contracts: Text, timesheet: Text, paid: Text = run_header, ceiling: Int = 10 }
+
+fn ann_bo_and_cy(ann: Str = "Ann") -> Books {
+  Books {
+    contracts: "{ann},2026-06-01,,40\nBo,2026-06-01,2026-06-22,40\nCy,2026-06-01,,40\n",
+    timesheet: "{ann},2026-06-01,54,employer\nBo,2026-06-08,37:30,worker\n",
+  }
+}
+
+// `through` is a month and a day in 2026.
+fn Books.run(self, through: Str, options: Str) -> CommandResult {
+  write_file("contracts", "worker,first_week,last_week,weekly_hours\n{@contracts}")
+  write_file("timesheet", "worker,week,worked,asked_by\n{@timesheet}")
+  write_file("paid", @paid)
+  run_command(
+    "contracts timesheet --through 2026-{through} --ceiling {@ceiling} --pay-after 4 "
+      + "--forgive-after 8 {options}"
+  )
+}
+
+test "the balances show what was paid ahead by their week" with scenarios {
+  books = Books {
+    contracts: "Di,2026-06-01,2026-06-22,40\nDi,2026-06-29,,40\n",
+    timesheet: "Di,2026-06-15,48,employer\n",
+    paid: "{run_header}{run_header}Di,2026-06-22,8:00,0:00,0:00,0:00,0:00\n",
+  }
+
+  expected = """
+    worker  banked  short (employer)  short (worker)  may ask  next payout  in week of  paid ahead
+    Di        8:00                 -               -     2:00         8:00  2026-07-13        8:00
+
+    """
+
+  with_example(() => {
+    expect books.run("06-29", "--paid paid") == CommandResult { stdout: expected }
+    expect rows_of(books.run("06-15", "--paid paid")) == ["Di 8:00 - - 2:00 8:00 2026-07-13 -"]
+  })
+}
+
+test "a mistake in the record is named, whatever its date" with scenarios {
+  sound = "{run_header}{run_header}{first_run}"
+  (paid, message) = each(
+    ("{sound}{run_header}{first_run}", "Ann: there are two rows through 2026-06-22"),
+    (sound.replace("Ann", "ann"), "ann: no contract has exactly that name"),
+    ("{sound}Bo,2026-06-29,0:00,0:00,0:00,2:31,0:00\n", "Bo: more is refunded than was deducted"),
+    (sound.replace("4:00", "-4:00"), "overtime: must be hours, such as 40 or 38:30, on line 3"),
+    ("", "expected the header {run_header.trim()}, on line 1"),
+  )
+
+  through = each("07-20", "06-15")
+  with_example(() => {
+    expect Books { ..ann_bo_and_cy(), paid }.run(through, "--paid paid")
+      == CommandResult { exit_code: 1, stderr: "hours-bank: paid: {message}\n" }
+  })
+}
+
+test "options that don't go together, or a missing record, exit with 2" with scenarios {
+  (options, message) = each(
+    ("--paid paid --statement", "--paid can't be used with --statement (see --help)"),
+    ("--paid x", "\"x\": no such file or folder"),
+  )
+
+  with_example(() => {
+    expect ann_bo_and_cy().run("06-22", options)
+      == CommandResult { exit_code: 2, stderr: "hours-bank: {message}\n" }
+  })
+}

@@ -2,18 +2,20 @@
 import unicode
 import ./hours
 import ./hours_bank/account { Account, Entry }
+import ./hours_bank/terms { Minutes }
 
-pub fn balances(accounts: Map<Text, Account>) -> Text {
+pub fn balances(accounts: Map<Text, Account>, paid_ahead: Map<Text, Minutes>?) -> Text {
   var rows: List<List<Text>> = [
     [
       "worker", "banked", "short (employer)", "short (worker)", "may ask", "next payout",
       "in week of",
     ],
   ]
+  if paid_ahead is not none { rows[0].push("paid ahead") }
   for worker, account in accounts {
     balance = account.balance()
     payout = account.next_payout()
-    rows.push([
+    var row: List<Text> = [
       worker,
       amount(balance.banked),
       amount(balance.employer_shortfall),
@@ -21,10 +23,12 @@ pub fn balances(accounts: Map<Text, Account>) -> Text {
       amount(account.may_ask()),
       amount(payout?.minutes else 0),
       if payout is some(due) { "{due.week}" } else { "-" },
-    ])
+    ]
+    if paid_ahead is some(minutes) { row.push(amount(minutes[worker])) }
+    rows.push(row)
   }
 
-  unicode.format_table(rows, [:left, :right, :right, :right, :right, :right, :left])
+  unicode.format_table(rows, [:left, :right, :right, :right, :right, :right, :left, :right])
 }
 
 pub fn statement(accounts: Map<Text, Account>) -> Text {
