@@ -24,6 +24,7 @@ data Options {
   forgive_after: Size,  // how long the employer's shortfall stays open
   statement: Bool,      // list what happened in each week instead
   paid: cli.File?,      // CSV of earlier pay runs, to show what's paid ahead
+  payroll: Bool,        // print the next pay run instead
 }
 
 Options is cli.Cli {
@@ -71,7 +72,13 @@ fn make_report(options: Options) -> Text {
   if options.statement { return report.statement(accounts) }
   file = options.paid else return report.balances(accounts, none)
   paid = read_file(file, record.parse)
-  report.balances(accounts, payroll.paid_ahead(contracts, accounts, paid)) catch mistake {
+  {
+    if options.payroll {
+      record.format(payroll.next_run(contracts, accounts, paid, options.through))
+    } else {
+      report.balances(accounts, payroll.paid_ahead(contracts, accounts, paid))
+    }
+  } catch mistake {
     fail BadInput { message: "{file}: {mistake}" }
   }
 }
@@ -86,8 +93,12 @@ fn read_file<Row: Owned, E: Shown>(
 
 fn read_options() -> Options {
   options = cli.read<Options>("hours-bank")
-  if options.statement and options.paid is not none {
-    fail cli.invalid("hours-bank", "--paid can't be used with --statement")
+  if options.statement and (options.payroll or options.paid is not none) {
+    fail cli.invalid("hours-bank", "--statement can't be used with --paid or --payroll")
+  }
+
+  if options.payroll and options.paid is none {
+    fail cli.invalid("hours-bank", "--payroll needs --paid")
   }
 
   options

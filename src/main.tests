@@ -316,21 +316,137 @@ test "a mistake in the record is named, whatever its date" with scenarios {
     ("", "expected the header {run_header.trim()}, on line 1"),
   )
 
-  through = each("07-20", "06-15")
+  (through, options) = (each("07-20", "06-15"), each("--paid paid", "--paid paid --payroll"))
   with_example(() => {
-    expect Books { ..ann_bo_and_cy(), paid }.run(through, "--paid paid")
+    expect Books { ..ann_bo_and_cy(), paid }.run(through, options)
       == CommandResult { exit_code: 1, stderr: "hours-bank: paid: {message}\n" }
   })
 }
 
 test "options that don't go together, or a missing record, exit with 2" with scenarios {
+  clash = "--statement can't be used with --paid or --payroll (see --help)"
   (options, message) = each(
-    ("--paid paid --statement", "--paid can't be used with --statement (see --help)"),
+    ("--payroll", "--payroll needs --paid (see --help)"),
+    ("--paid paid --statement", clash),
+    ("--payroll --statement", clash),
+    ("--paid paid --payroll --statement", clash),
+    ("--paid x --payroll", "\"x\": no such file or folder"),
     ("--paid x", "\"x\": no such file or folder"),
   )
 
   with_example(() => {
     expect ann_bo_and_cy().run("06-22", options)
       == CommandResult { exit_code: 2, stderr: "hours-bank: {message}\n" }
+  })
+}
+
+// Expects the run to have just these rows, and appends it to the record.
+fn Books.pay(edit self, through: Str, rows: [Str]) {
+  answer = @run(through, "--paid paid --payroll")
+  expect answer == CommandResult { stdout: run_header + rows.map(row => "{row}\n").join("") }
+  @paid += answer.stdout
+}
+
+test "each run pays what has fallen due since the last" with scenarios {
+  with_example(() => {
+    var books = ann_bo_and_cy()
+    books.pay("06-22", first_run.lines())
+    books.pay("07-20", ["Ann,2026-07-20,10:00,0:00,0:00,0:00,0:00"])
+    books.pay("08-17", [])
+  })
+}
+
+test "a late row brings back pay, and a corrected one a refund" with scenarios {
+  with_example(() => {
+    var books = ann_bo_and_cy()
+    books.pay("06-22", first_run.lines())
+    books.timesheet = books.timesheet.replace("worker", "employer") + "Ann,2026-06-15,43,employer\n"
+    books.pay("07-20", [
+      "Ann,2026-07-20,10:00,3:00,0:00,0:00,0:00", "Bo,2026-07-20,0:00,0:00,0:00,2:30,0:00",
+    ])
+  })
+}
+
+test "hours paid ahead are reported once, and later overtime uses them up" with scenarios {
+  with_example(() => {
+    var books = ann_bo_and_cy()
+    books.pay("06-22", first_run.lines())
+    books.pay("07-20", ["Ann,2026-07-20,10:00,0:00,0:00,0:00,0:00"])
+    books.timesheet += "Ann,2026-06-15,34,employer\n"
+    books.pay("08-17", ["Ann,2026-08-17,0:00,0:00,0:00,0:00,6:00"])
+    books.pay("09-14", [])
+    books.timesheet += "Ann,2026-09-21,58,employer\n"
+    books.pay("10-12", ["Ann,2026-10-12,2:00,0:00,0:00,0:00,0:00"])
+  })
+}
+
+test "a late renewal doesn't pay the bank a second time" with scenarios {
+  with_example(() => {
+    var books = Books {
+      contracts: "Di,2026-06-01,2026-06-22,40\n",
+      timesheet: "Di,2026-06-15,48,employer\n",
+    }
+
+    books.pay("06-22", ["Di,2026-06-22,8:00,0:00,0:00,0:00,0:00"])
+    books.contracts += "Di,2026-06-29,,40\n"
+    books.pay("07-20", [])
+  })
+}
+
+test "hours paid ahead carry over a gap, and never offset a deduction" with scenarios {
+  with_example(() => {
+    var books = Books {
+      contracts: "Ed,2026-06-01,2026-06-22,40\n",
+      timesheet: "Ed,2026-06-01,48,employer\n",
+    }
+
+    books.pay("06-22", ["Ed,2026-06-22,8:00,0:00,0:00,0:00,0:00"])
+    books.contracts += "Ed,2026-08-03,,40\n"
+    books.timesheet += "Ed,2026-06-08,29,worker\nEd,2026-08-03,55,employer\n"
+    books.pay("07-20", ["Ed,2026-07-20,0:00,0:00,3:00,0:00,8:00"])
+    books.pay("08-17", ["Ed,2026-08-17,0:00,0:00,0:00,0:00,3:00"])
+    books.pay("09-14", ["Ed,2026-09-14,7:00,0:00,0:00,0:00,0:00"])
+  })
+}
+
+test "a lower ceiling brings back pay, under a name with a comma" with scenarios {
+  with_example(() => {
+    var books = ann_bo_and_cy("\"Lee, Ann\"")
+    books.pay("06-22", first_run.replace("Ann", "\"Lee, Ann\"").lines())
+    books.ceiling = 6
+    books.pay("07-20", ["\"Lee, Ann\",2026-07-20,6:00,4:00,0:00,0:00,0:00"])
+    books.pay("08-17", [])
+  })
+}
+
+test "a period can't be run again" with scenarios {
+  through = each("06-22", "06-15")
+  with_example(() => {
+    var books = ann_bo_and_cy()
+    books.pay("06-22", first_run.lines())
+    expect books.run(through, "--paid paid --payroll") == CommandResult {
+      exit_code: 1,
+      stderr: "hours-bank: paid: Ann: there's a row through 2026-06-22, "
+        + "so the next run has to be through a later week\n",
+    }
+  })
+}
+
+test "a damaged record gives a run that can be appended, or a refusal" (
+  position: u8,
+  new_byte: Ascii?,
+) with scenarios {
+  var damaged = concat([run_header, run_header, first_run])
+  at = Int(position) % damaged.size
+  if new_byte is some(byte) { damaged[at] = byte } else { damaged.truncate(at) }
+  with_example(() => {
+    var books = Books { ..ann_bo_and_cy(), paid: damaged.utf8_lossy() }
+    answer = books.run("07-20", "--paid paid --payroll")
+    if answer.stdout.is_empty() {
+      expect answer.exit_code == 1 and answer.stderr.starts_with("hours-bank: paid: ")
+    } else {
+      books.paid += answer.stdout
+      books.pay("08-17", [])
+    }
   })
 }

@@ -21,6 +21,7 @@ cat > src/main.stet <<'END'
 import hotel/hours_bank/account { Account, Entry, Payout, Refusal }
 import hotel/hours_bank/contracts { Contract, Employment, InvalidContracts }
 import hotel/hours_bank/hotel { Problem, StaffContract, WorkedWeek }
+import hotel/hours_bank/payroll { Mistake, PayRow }
 import hotel/hours_bank/terms { Balance, Difference, Limits, Minutes, Outcome, Party }
 import hotel/hours_bank/week { Week, WeekMinutes }
 
@@ -42,6 +43,16 @@ fn main() {
   ann.record(june, 2400, none) catch Refusal(refusal) { Console.print(refusal.message) }
   _ = Employment.new([]) catch InvalidContracts(reason) { Console.print("{reason}") }
   _ = hotel.settle([], rows, limits, june) catch Problem(problem) { Console.print("{problem}") }
+
+  july = june.plus(5)
+  accounts = hotel.settle(staff, rows, limits, july)
+  record = [PayRow { worker: "Ann", through: june, overtime: 130 }]
+  run = payroll.next_run(staff, accounts, record, july)
+  Console.print("{run == [PayRow { worker: "Ann", through: july, paid_ahead: 30 }]}")
+  Console.print("{payroll.paid_ahead(staff, accounts, record)["Ann"]}")
+  _ = payroll.next_run(staff, accounts, run, july) catch Mistake(mistake) {
+    Console.print("{mistake}")
+  }
 }
 END
 stet run src/main.stet > printed
@@ -53,4 +64,7 @@ true true
 that week is already entered
 there's no contract
 Ann, week of 2026-06-01: no contract covers that week
+true
+30
+Ann: there's a row through 2026-07-06, so the next run has to be through a later week
 END

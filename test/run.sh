@@ -30,6 +30,33 @@ test "$(tr -s ' ' < balances | grep -c ' 80:00 - - - 5:00 2036-09-22$')" = 1000
 run --through 2036-09-15 --statement > statement
 test "$(tr -s ' ' < statement | grep -c ' employer +5:00 - 5:00 - - - 80:00$')" = 110000
 
+# Weekly runs have paid each worker 45:10 in all, until four weeks ago. Each has earned 550 hours
+# over the ceiling, of which 20 came since, and 48 were paid out in each of the 10 winters.
+python3 - <<'END'
+from datetime import date, timedelta
+
+with open("paid.csv", "w") as paid:
+    for week in range(10 * 52 + 22):
+        print("worker,through,overtime,back_pay,deduct,refund,paid_ahead", file=paid)
+        through = date(2026, 4, 6) + timedelta(weeks=week)
+        for worker in range(1000):
+            print(f"w{worker},{through},0:05,0:00,0:00,0:00,0:00", file=paid)
+END
+
+run --through 2036-09-15 --paid paid.csv --payroll > due
+test "$(grep -c ',2036-09-15,20:00,964:50,0:00,0:00,0:00$' due)" = 1000
+
+# Once that's appended, all that's left for the next run is the next payout.
+cat due >> paid.csv
+run --through 2036-09-22 --paid paid.csv --payroll > due
+test "$(grep -c ',2036-09-22,5:00,0:00,0:00,0:00,0:00$' due)" = 1000
+
+# Under a ceiling of 90, each would still have 10 more hours in the bank. And each winter would have
+# used 4 more.
+"$PROGRAM" contracts.csv timesheet.csv --ceiling 90 --pay-after 26 --forgive-after 0 \
+  --through 2036-09-15 --paid paid.csv > balances
+test "$(tr -s ' ' < balances | grep -c ' 90:00 - - - 5:00 2036-09-22 50:00$')" = 1000
+
 # A look-alike is refused, however far it is from the first spelling.
 (cat contracts.csv; echo 'W0,2040-01-02,,40') > renewed.csv
 status=0
