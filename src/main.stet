@@ -40,7 +40,7 @@ Options is cli.Cli {
 type BadInput { message: Text }
 
 fn make_report(options: Options) -> Text {
-  // Neither table has two workers whose names look alike.
+  // No report has two workers whose names look alike.
   claim before report.balances(accounts, _) {
     every one, _ in accounts {
       every other, _ in accounts { one == other or names.key(one) != names.key(other) }
@@ -50,6 +50,14 @@ fn make_report(options: Options) -> Text {
   claim before report.statement(accounts) {
     every one, _ in accounts {
       every other, _ in accounts { one == other or names.key(one) != names.key(other) }
+    }
+  }
+
+  claim before record.format(run) {
+    every one in run {
+      every other in run {
+        one.worker == other.worker or names.key(one.worker) != names.key(other.worker)
+      }
     }
   }
 

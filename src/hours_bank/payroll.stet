@@ -50,18 +50,73 @@ pub fn next_run(
 ) -> List<PayRow> fails Mistake {
   require every _, account in accounts { account.coming_week.number == through.number + 1 }
 
+  // Mistakes are refused, and nothing else is.
+  claim succeeds == (is_sound(record, contracts) and every row in record { row.through < through })
+  claim if succeeds {
+    every row in result { row.through == through and is_hired(row.worker, contracts) }
+  }
+
+  claim if succeeds {
+    every held in contracts {
+      is_due(
+        rows_of(result, held.worker),
+        statement_of(accounts, held.worker),
+        rows_of(record, held.worker),
+        record,
+      )
+    }
+  }
+
+  claim if succeeds {
+    every held in contracts { fits_in_a_row(statement_of(accounts, held.worker)) }
+  }
+
   histories = split_by_worker(contracts, record)
   if record.first_where(row => row.through >= through) is some(row) {
     fail :already_run(row.worker, row.through)
   }
 
   last_run = record.map(row => row.through).max()
+  prove every week: Week {
+    (any row in record { week <= row.through }) == (last_run is some(last) and week <= last)
+  }
+
   var run = List<PayRow>()
   for worker, history in histories {
+    invariant every row in run {
+      row.through == through and histories.has(row.worker) and not _rest.has(row.worker)
+    }
+
+    invariant every done, _ in histories {
+      _rest.has(done)
+        or is_due(rows_of(run, done), statement_of(accounts, done), rows_of(record, done), record)
+    }
+
+    invariant every done, _ in histories {
+      _rest.has(done) or fits_in_a_row(statement_of(accounts, done))
+    }
+
     // Someone who hasn't begun has no account, but may have been paid before that was corrected.
     entries: [Entry] = if accounts.get(worker) is some(account) { account.entries } else { [] }
     row = next_row(worker, entries, history, last_run, through)
+    prove history == rows_of(record, worker)
+    prove every one in history {
+      every other in history { one.through != other.through or one == other }
+    }
+
+    prove entries == statement_of(accounts, worker)
+    proof filter_same(
+      entries,
+      entry => any earlier in record { entry.week <= earlier.through },
+      entry => last_run is some(last) and entry.week <= last,
+    )
+    prove rows_of(run, worker).size == 0
+    spec before = run
     if row.is_news(history) { run.push(row) }
+    prove is_due(rows_of(run, worker), entries, history, record)
+    prove every other, _ in histories {
+      other == worker or rows_of(run, other) == rows_of(before, other)
+    }
   }
 
   run
@@ -74,6 +129,18 @@ fn next_row(
   last_run: Week?,
   through: Week,
 ) -> PayRow {
+  spec unpaid = earned_in(entries) - paid_in(history)
+  spec untaken = deducted_in(entries) - taken_in(history)
+  claim result.worker == worker and result.through == through
+  claim result.back_pay == max(
+    earned_in(entries.filter(entry => last_run is some(last) and entry.week <= last))
+      - paid_in(history),
+    0,
+  )
+  claim result.overtime + result.back_pay == max(unpaid, 0) and result.paid_ahead == max(-unpaid, 0)
+  claim result.deduct == max(untaken, 0) and result.refund == max(-untaken, 0)
+  claim fits_in_a_row(entries)
+
   covered = entries.filter(entry => last_run is some(last) and entry.week <= last)
   back_pay = excess(earned(covered), paid(history))
   PayRow {
@@ -88,6 +155,14 @@ fn next_row(
 }
 
 fn PayRow.is_news(self, history: [PayRow]) -> Bool {
+  claim if every one in history {
+    every other in history { one.through != other.through or one == other }
+  } {
+    result
+      == (@overtime + @back_pay + @deduct + @refund > 0
+        or not last_shows_ahead(history, @paid_ahead))
+  }
+
   @overtime + @back_pay + @deduct + @refund > 0
     or @paid_ahead != (history.max_by(row => row.through)?.paid_ahead else 0)
 }
@@ -99,9 +174,21 @@ pub fn paid_ahead(
   accounts: Map<Text, Account>,
   record: [PayRow],
 ) -> Map<Text, Minutes> fails Mistake {
+  claim succeeds == is_sound(record, contracts)
+  claim if succeeds {
+    every worker, account in accounts {
+      result.get(worker) is some(minutes) and minutes == ahead_in(account, rows_of(record, worker))
+    }
+  }
+
   histories = split_by_worker(contracts, record)
   var ahead = Map<Text, Minutes>()
   for worker, account in accounts {
+    invariant every done, theirs in accounts {
+      _rest.has(done)
+        or ahead.get(done) is some(minutes) and minutes == ahead_in(theirs, rows_of(record, done))
+    }
+
     history = histories.get(worker) else panic("the accounts come from these contracts")
     so_far = history.filter(row => row.through < account.coming_week)
     ahead[worker] = excess(paid(so_far), earned(account.entries))
@@ -113,11 +200,37 @@ pub fn paid_ahead(
 // Has everyone in the contracts, in the order in which those name them.
 fn split_by_worker(contracts: [StaffContract], record: [PayRow]) -> Map<Text, List<PayRow>>
     fails Mistake {
+  claim succeeds == is_sound(record, contracts)
+  claim if succeeds {
+    every held in contracts { result.has(held.worker) }
+  }
+
+  claim if succeeds {
+    every worker, history in result {
+      is_hired(worker, contracts) and history == rows_of(record, worker)
+    }
+  }
+
   var histories = Map<Text, List<PayRow>>()
   for row in contracts { histories[row.worker] = [] }
 
   var seen = Set<(Text, Week)>()
-  for row in record {
+  for at, row in record {
+    invariant every held in contracts { histories.has(held.worker) }
+    invariant every worker, history in histories {
+      is_hired(worker, contracts) and history == rows_of(record[..at], worker)
+    }
+
+    invariant every done in record[..at] {
+      histories.has(done.worker) and seen.has((done.worker, done.through))
+    }
+
+    invariant every key in seen {
+      any done in record[..at] { done.worker == key.0 and done.through == key.1 }
+    }
+
+    invariant has_no_repeat(record[..at])
+
     edit history = histories.get(row.worker) else fail :no_contract(row.worker)
     if not seen.add((row.worker, row.through)) { fail :repeated(row.worker, row.through) }
     history.push(row)
@@ -132,10 +245,107 @@ fn split_by_worker(contracts: [StaffContract], record: [PayRow]) -> Map<Text, Li
 }
 
 // No record is long enough to overflow an i128.
-fn paid(history: [PayRow]) -> i128 { history.sum(row => i128(row.overtime + row.back_pay)) }
-fn taken(history: [PayRow]) -> i128 { history.sum(row => i128(row.deduct - row.refund)) }
+fn paid(history: [PayRow]) -> i128 {
+  claim result == paid_in(history)
 
-fn earned(entries: [Entry]) -> Minutes { entries.sum(entry => entry.outcome.overtime()) }
+  history.sum(row => i128(row.overtime + row.back_pay))
+}
+
+fn taken(history: [PayRow]) -> i128 {
+  claim result == taken_in(history)
+
+  history.sum(row => i128(row.deduct - row.refund))
+}
+
+fn earned(entries: [Entry]) -> Minutes {
+  claim result == earned_in(entries)
+
+  entries.sum(entry => entry.outcome.overtime())
+}
+
 fn deducted(entries: [Entry]) -> Minutes { entries.sum(entry => entry.outcome.deducted) }
 
 fn excess(amount: i128, over: i128) -> Minutes { Minutes(max(amount - over, 0)) }
+
+// Every name is a contract's, nobody has two rows for one date, and each worker's totals are
+// amounts that a row could hold.
+internal spec fn is_sound(record: [PayRow], contracts: [StaffContract]) -> Bool {
+  has_no_repeat(record)
+    and every row in record { is_hired(row.worker, contracts) }
+    and every held in contracts {
+      0 <= taken_in(rows_of(record, held.worker)) <= Minutes.largest()
+        and paid_in(rows_of(record, held.worker)) <= Minutes.largest()
+    }
+}
+
+internal spec fn is_hired(worker: Str, contracts: [StaffContract]) -> Bool {
+  any held in contracts { held.worker == worker }
+}
+
+internal spec fn has_no_repeat(rows: [PayRow]) -> Bool {
+  every j in 0..rows.size {
+    every i in 0..j {
+      rows[i].worker != rows[j].worker or rows[i].through != rows[j].through
+    }
+  }
+}
+
+// The run has one row for the worker, with just what's due, or none if there's nothing to tell.
+internal spec fn is_due(
+  theirs: [PayRow],
+  entries: [Entry],
+  history: [PayRow],
+  record: [PayRow],
+) -> Bool {
+  unpaid = earned_in(entries) - paid_in(history)
+  untaken = deducted_in(entries) - taken_in(history)
+  covered = entries.filter(entry => any row in record { entry.week <= row.through })
+  if unpaid <= 0 and untaken == 0 and last_shows_ahead(history, -unpaid) {
+    theirs.size == 0
+  } else {
+    theirs.size == 1
+      and theirs[0].back_pay == max(earned_in(covered) - paid_in(history), 0)
+      and theirs[0].overtime + theirs[0].back_pay == max(unpaid, 0)
+      and theirs[0].paid_ahead == max(-unpaid, 0)
+      and theirs[0].deduct == max(untaken, 0)
+      and theirs[0].refund == max(-untaken, 0)
+  }
+}
+
+internal spec fn fits_in_a_row(entries: [Entry]) -> Bool {
+  0 <= earned_in(entries) <= Minutes.largest() and 0 <= deducted_in(entries) <= Minutes.largest()
+}
+
+spec fn ahead_in(account: Account, history: [PayRow]) -> Int {
+  max(
+    paid_in(history.filter(row => row.through < account.coming_week)) - earned_in(account.entries),
+    0,
+  )
+}
+
+// The latest row has these minutes as paid ahead. With no rows, none are.
+internal spec fn last_shows_ahead(history: [PayRow], minutes: Int) -> Bool {
+  if history.size == 0 { return minutes == 0 }
+  any latest in history {
+    latest.paid_ahead == minutes and every row in history { row.through <= latest.through }
+  }
+}
+
+internal spec fn rows_of(rows: [PayRow], worker: Str) -> [PayRow] {
+  rows.filter(row => row.worker == worker)
+}
+
+internal spec fn paid_in(rows: [PayRow]) -> Int { rows.sum(row => row.overtime + row.back_pay) }
+internal spec fn taken_in(rows: [PayRow]) -> Int { rows.sum(row => row.deduct - row.refund) }
+
+internal spec fn statement_of(accounts: Map<Text, Account>, worker: Str) -> [Entry] {
+  if accounts.get(worker) is some(account) { account.entries } else { [] }
+}
+
+internal spec fn earned_in(entries: [Entry]) -> Int {
+  entries.sum(entry => entry.outcome.over_ceiling + entry.outcome.paid_out)
+}
+
+internal spec fn deducted_in(entries: [Entry]) -> Int {
+  entries.sum(entry => entry.outcome.deducted)
+}
