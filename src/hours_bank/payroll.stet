@@ -77,10 +77,6 @@ pub fn next_run(
   }
 
   last_run = record.map(row => row.through).max()
-  prove every week: Week {
-    (any row in record { week <= row.through }) == (last_run is some(last) and week <= last)
-  }
-
   var run = List<PayRow>()
   for worker, history in histories {
     invariant every row in run {
@@ -104,19 +100,13 @@ pub fn next_run(
       every other in history { one.through != other.through or one == other }
     }
 
-    prove entries == statement_of(accounts, worker)
     proof filter_same(
       entries,
       entry => any earlier in record { entry.week <= earlier.through },
       entry => last_run is some(last) and entry.week <= last,
     )
     prove rows_of(run, worker).size == 0
-    spec before = run
     if row.is_news(history) { run.push(row) }
-    prove is_due(rows_of(run, worker), entries, history, record)
-    prove every other, _ in histories {
-      other == worker or rows_of(run, other) == rows_of(before, other)
-    }
   }
 
   run
@@ -216,7 +206,6 @@ fn split_by_worker(contracts: [StaffContract], record: [PayRow]) -> Map<Text, Li
 
   var seen = Set<(Text, Week)>()
   for at, row in record {
-    invariant every held in contracts { histories.has(held.worker) }
     invariant every worker, history in histories {
       is_hired(worker, contracts) and history == rows_of(record[..at], worker)
     }

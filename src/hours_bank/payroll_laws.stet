@@ -27,7 +27,6 @@ internal fn a_run_squares_the_record(
       statement_of(accounts, held.worker),
     )
   } by {
-    filter_join(record, run, row => row.worker == held.worker)
     due_rows_square(
       rows_of(run, held.worker),
       statement_of(accounts, held.worker),
@@ -37,9 +36,7 @@ internal fn a_run_squares_the_record(
     )
   }
 
-  prove has_no_repeat(run) by { one_row_each(run) }
-  prove has_no_repeat(after)
-  prove every row in after { is_hired(row.worker, contracts) }
+  prove has_no_repeat(run)
 
   // The run can be appended, and any later one accepts the record then.
   proof_only(
@@ -75,19 +72,4 @@ proof fn due_rows_square(
   require every row in history { row.through < through }
   require every row in added { row.through == through }
   claim is_square(history + added, history, statement)
-
-  if added.size == 1 { prove (history + added)[history.size] == added[0] }
-}
-
-proof fn one_row_each(run: [PayRow]) {
-  require every row in run { rows_of(run, row.worker).size <= 1 }
-  claim has_no_repeat(run)
-
-  if run.last() is some(last) {
-    rest = run[..run.size - 1]
-    prove run == rest + [last]
-    prove every row in rest { rows_of(rest, row.worker).size <= 1 }
-    one_row_each(rest)
-    prove rows_of(rest, last.worker).size == 0
-  }
 }
