@@ -50,6 +50,11 @@ pub fn next_run(
 ) -> List<PayRow> fails Mistake {
   require every _, account in accounts { account.coming_week.number == through.number + 1 }
 
+  // A missing account would look like an empty statement, and refund every deduction.
+  require every held in contracts {
+    held.contract.first_week > through or accounts.has(held.worker)
+  }
+
   // Mistakes are refused, and nothing else is.
   claim succeeds == (is_sound(record, contracts) and every row in record { row.through < through })
   claim if succeeds {

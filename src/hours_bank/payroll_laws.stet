@@ -16,6 +16,10 @@ internal fn a_run_squares_the_record(
   through: Week,
 ) -> ProofOnly<Bool> {
   require every _, account in accounts { account.coming_week.number == through.number + 1 }
+  require every held in contracts {
+    held.contract.first_week > through or accounts.has(held.worker)
+  }
+
   claim if succeeds { result }
 
   run = payroll.next_run(contracts, accounts, record, through)
