@@ -40,6 +40,55 @@ Write a week as the date of its Monday, and hours as `40` or `38:30`. Count paid
 
 The command exits with 1 for a mistake in a file, 2 for a bad option or a file that's unreadable or isn't UTF-8, 3 if its output was lost, and 141 if its reader went away, as `head` does.
 
+### Payroll
+
+`--paid FILE` gives the record of earlier pay runs, and adding `--payroll` prints the next run in place of the balances. The command writes no file, so append each run, whole, to the record. A header alone means that nothing was paid:
+
+    echo worker,through,overtime,back_pay,deduct,refund,paid_ahead > paid.csv
+    cp example/timesheet.csv timesheet.csv
+    pay() {
+      tmp/main example/contracts.csv timesheet.csv --through "$1" --paid paid.csv --payroll \
+        --ceiling 30 --pay-after 20 --forgive-after 8 > run.csv && cat run.csv >> paid.csv
+    }
+
+After `pay 2026-09-28`, run.csv has the first period:
+
+    worker,through,overtime,back_pay,deduct,refund,paid_ahead
+    Ann,2026-09-28,4:30,0:00,0:00,0:00,0:00
+    Bo,2026-09-28,0:00,0:00,2:00,0:00,0:00
+
+Then `Ann,2026-08-10,43,employer` is entered late, and Bo's week of 2026-09-14 is corrected to the employer's. `pay 2026-11-30` gives the second period, and puts the first right:
+
+    worker,through,overtime,back_pay,deduct,refund,paid_ahead
+    Ann,2026-11-30,13:00,3:00,0:00,0:00,0:00
+    Bo,2026-11-30,0:00,0:00,0:00,2:00,0:00
+
+*Earned* is all that a worker's statement shows as over the ceiling or paid out, and *paid* is all their `overtime` and `back_pay` in the record. *Taken* is all their `deduct`, less their `refund`.
+
+| Column | What it has |
+|-|-|
+| `through` | The run's `--through` |
+| `overtime` | What's earned and still unpaid, apart from `back_pay` |
+| `back_pay` | What was earned through the record's latest date, whoever's row has it, and is still unpaid |
+| `deduct` | How far the statement's deductions exceed what's taken |
+| `refund` | How far what's taken exceeds the statement's deductions |
+| `paid_ahead` | How far paid exceeds earned. It's an advance that later overtime uses up, even in a later season, and is never taken from wages |
+
+A run covers everyone in the contracts, even those who have left or haven't begun. A worker gets a row if there's something to pay, deduct or refund, or if their `paid_ahead` has changed. Overtime and deductions never offset each other. Each run goes by today's files and limits from the very first week, so keep old contracts and rows in the files, and expect a new ceiling to change past weeks too.
+
+With `--paid` alone, the balances gain a last column, "paid ahead", which counts the rows dated on or before `--through`.
+
+**If you've paid by hand,** start the record with the header and one row for each worker who has been paid overtime or had pay deducted. Give their totals over just the weeks that the contracts and timesheet cover, dated with the last week that you paid for:
+
+    worker,through,overtime,back_pay,deduct,refund,paid_ahead
+    Ann,2026-09-28,4:30,0:00,0:00,0:00,0:00
+
+The first run then puts right whatever was paid too little or too much. With a header alone, it would pay everything again.
+
+The command prints no report and exits with 1 if the record has no header, a row that can't be read, a name that isn't exactly a contract's, two rows with the same worker and date, or a worker for whom taken is negative. With `--payroll`, it also does for a row dated at or after `--through`. It exits with 2 for `--payroll` without `--paid`, or either with `--statement`.
+
+**A limit:** being paid ahead doesn't change the bank. So hours that were paid ahead can still be taken off, and only later overtime recovers them. Look at "paid ahead" before you grant time off.
+
 ### Names that look alike
 
 A renewal under another spelling would count as leaving, and what the worker owes would be deducted. So the command refuses contracts with two names that look alike, whatever their dates and `--through`. Two names look alike if they aren't the same once the spaces around them are dropped, and yet differ only in one or more of these:
@@ -69,21 +118,33 @@ It's in src/hours_bank/, counts in minutes, and uses no files or clock. It takes
 | `account.settle_through(week)` | Lets time pass, so that deadlines fall due |
 | `account.balance()`, `next_payout()`, `may_ask()` | Give the report |
 | `account.entries` | Holds the statement |
+| `payroll.next_run(contracts, accounts, record, through)` | Returns the next run's `PayRow`s, from what `hotel.settle` gave for the same contracts and week |
+| `payroll.paid_ahead(contracts, accounts, record)` | Returns how far each account's worker was paid ahead |
 
 ## What's proved
 
-These hold for any limits and any run of weeks, in every call that returns. The proofs reach from the lists that `hotel.settle` is given to the values that its accounts report. They don't cover the text on either side, apart from these rules on names.
+These hold for any limits and any run of weeks, in every call that returns. The proofs reach from the lists that `hotel.settle` is given to the values that its accounts report, and on to a pay run's rows. They don't cover the text on either side, apart from these rules on names.
 
 **Names**
 
-- A name that's read from either file is never blank, once the spaces around it are dropped.
-- The command never prints a table with two workers whose names have the same key. That the key ignores just the four kinds of difference above is only tested.
+- A name that's read from any of the files is never blank, once the spaces around it are dropped.
+- The command never prints a table or a pay run with two workers whose names have the same key. That the key ignores just the four kinds of difference above is only tested.
 - The search for look-alikes finds a pair only if they differ and have the same key, and finds the one whose second spelling comes first.
 
 **The staff**
 
 - `hotel.settle` refuses contracts that end before they begin or overlap, a week entered twice or with no contract, and a difference with no asker. It accepts everything else.
 - It returns an account for just those who have begun by the coming week, settled through the chosen one. Each has its own worker's contracts, and just the differences that their rows give, in the right weeks and with who asked.
+
+**A pay run**
+
+These hold for any record that's accepted, however the files have changed since it was written.
+
+- Once a run is appended, each worker has been paid exactly their overtime so far, plus what their latest row shows as paid ahead. No run pays more than is unpaid.
+- What's been taken from their pay is then exactly what their statement deducts.
+- Each amount is as the table above gives it, and a worker has one row if there's something to tell, and otherwise none. `payroll.paid_ahead` is exact too, by the rows up to the account's week.
+- A record is refused for a name with no contract, two rows with the same worker and date, negative taken or a total above 2^56 minutes, and by a run for a row that isn't earlier. It's accepted otherwise.
+- A record with its run's rows appended is accepted by any later run for the same staff. Writing them as CSV and reading that back is only tested.
 
 **An account**
 
@@ -104,12 +165,13 @@ These hold for any limits and any run of weeks, in every call that returns. The 
 - A worker never owes, and is never charged, more than a colleague with any ceiling who is never cut short, and works the same weeks less the hours that the worker was paid as over the ceiling.
 - Take any week's report. When the worker next leaves, they're charged at most what it showed them owing, plus their own time off since, less all the extra minutes since that stayed under the ceiling and were too recent to have been paid out. So time off that was spared is never charged afterwards.
 
-The rules about many weeks are in src/hours_bank/laws.stet and account_laws.stet, and the rest are beside the code.
+The rules about many weeks are in src/hours_bank/laws.stet and account_laws.stet, those about what a run leaves are in payroll_laws.stet, and the rest are beside the code.
 
 ## What's only tested
 
 - Turning dates into weeks and back. The proofs know a week by its number.
 - Reading the options and the files, printing the tables, and the exit codes. Both of the command's tables are compared with a model that follows each minute, on drawn staffs of several workers with gaps, changes of hours and shuffled rows.
+- That a printed run reads back from its record, with odd names, other columns or no last line break.
 - The order of the workers, and which worker, week, line and reason a refusal names.
 
 That totals fit their number types is checked at run time.

@@ -419,6 +419,23 @@ test "a lower ceiling brings back pay, under a name with a comma" with scenarios
   })
 }
 
+test "the README's two periods" with scenarios {
+  with_example(() => {
+    write_file("paid", run_header)
+    first = run("--through 2026-09-28 --paid paid --payroll").stdout
+    expect first
+      == run_header
+        + "Ann,2026-09-28,4:30,0:00,0:00,0:00,0:00\nBo,2026-09-28,0:00,0:00,2:00,0:00,0:00\n"
+
+    corrected = timesheet.replace("30:30,worker", "30:30,employer")
+    write_file("timesheet", concat([corrected, "Ann,2026-08-10,43,employer\n"]))
+    write_file("paid", run_header + first)
+    expect run("--through 2026-11-30 --paid paid --payroll").stdout
+      == run_header
+        + "Ann,2026-11-30,13:00,3:00,0:00,0:00,0:00\nBo,2026-11-30,0:00,0:00,0:00,2:00,0:00\n"
+  })
+}
+
 test "a period can't be run again" with scenarios {
   through = each("06-22", "06-15")
   with_example(() => {
