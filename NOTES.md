@@ -1,7 +1,7 @@
 # Notes
 
 ## Open questions
-None.
+- Should `--since` ever leave a row out of a pay run? Its ticket leaves those who have left out of all that's printed, but doesn't name rules 10 and 11. A leaver only has a row if there's something to pay, deduct or refund, or their `paid_ahead` has changed, so dropping it would break one of those rules: final pay or a late correction would never reach payroll or the record. Until the owner says otherwise, a run is the same with `--since` as without.
 
 ## Rules that must always hold
 1. Every extra minute that I work is still banked, taken off or paid, and only one of these. README.md gives the limit for hours that were paid ahead.
@@ -16,6 +16,8 @@ None.
 10. However my hours are corrected, after each pay run I've been paid exactly my overtime so far, plus what's paid ahead. No run pays more than is unpaid.
 11. After each pay run, what's been taken from my pay is exactly what my statement deducts.
 12. Any pay run can be appended to its record, and read back for the next.
+13. `--since` never changes a figure of mine that's printed.
+14. `--since` never leaves me out if I have a contract in that week or a later one.
 
 ## Other rules
 - An employer's short week uses banked hours, and later extra hours make up what's left. Those count as taken off, so they aren't also paid as overtime.
@@ -42,3 +44,5 @@ None.
 - Taken is only refused if it's negative over the whole record, so a refund may be dated before its deduction.
 - A worker whose paid or taken is above 2^56 minutes is a mistake in the record, since a run couldn't print it.
 - `--paid` alone adds no worker to the balances, so what was paid ahead to someone who hasn't begun shows only in a run.
+- A run goes by the whole statement, including the rows that `--since` leaves out.
+- `--since` leaves a leaver out of the balances even if they were paid ahead. The amount shows again once they have a new contract.
