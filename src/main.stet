@@ -22,6 +22,7 @@ data Options {
   ceiling: Hours,       // the most that a bank may hold
   pay_after: Size,      // how long a surplus may stay banked
   forgive_after: Size,  // how long the employer's shortfall stays open
+  since: Week?,         // omit earlier weeks and those who left in them, except from a pay run
   statement: Bool,      // list what happened in each week instead
   paid: cli.File?,      // CSV of earlier pay runs, to show what's paid ahead
   payroll: Bool,        // print the next pay run instead
@@ -34,6 +35,7 @@ Options is cli.Cli {
   ceiling as "--ceiling HOURS",
   pay_after as "--pay-after WEEKS",
   forgive_after as "--forgive-after WEEKS",
+  since as "--since MONDAY",
   paid as "--paid FILE"
 }
 
@@ -69,12 +71,17 @@ fn make_report(options: Options) -> Text {
     forgive_after_weeks: options.forgive_after,
   }
 
-  accounts = hotel.settle(contracts, timesheet, limits, options.through) catch problem {
+  var accounts = hotel.settle(contracts, timesheet, limits, options.through) catch problem {
     fail BadInput { message: "{problem}" }
   }
 
   prove every worker, _ in accounts {
     any row in contracts { row.worker == worker }
+  }
+
+  // A run only has a row for a leaver if something is still to be settled, so it drops nobody.
+  if options.since is some(since) and not options.payroll {
+    accounts.retain((_, account) => not account.employment.ends_before(since))
   }
 
   if options.statement { return report.statement(accounts) }
@@ -107,6 +114,10 @@ fn read_options() -> Options {
 
   if options.payroll and options.paid is none {
     fail cli.invalid("hours-bank", "--payroll needs --paid")
+  }
+
+  if options.since is some(since) and since > options.through {
+    fail cli.invalid("hours-bank", "--since can't be later than --through")
   }
 
   options

@@ -341,8 +341,8 @@ test "options that don't go together, or a missing record, exit with 2" with sce
 }
 
 // Expects the run to have just these rows, and appends it to the record.
-fn Books.pay(edit self, through: Str, rows: [Str]) {
-  answer = @run(through, "--paid paid --payroll")
+fn Books.pay(edit self, through: Str, rows: [Str], options: Str = "") {
+  answer = @run(through, "--paid paid --payroll {options}")
   expect answer == CommandResult { stdout: run_header + rows.map(row => "{row}\n").join("") }
   @paid += answer.stdout
 }
@@ -465,5 +465,140 @@ test "a damaged record gives a run that can be appended, or a refusal" (
       books.paid += answer.stdout
       books.pay("08-17", [])
     }
+  })
+}
+
+// Bo leaves on 06-22 and Cy on 06-29. Di leaves on 06-08, but will be back in September.
+fn summer() -> Books {
+  Books {
+    contracts: """
+      Ann,2026-06-01,,40
+      Bo,2026-06-01,2026-06-22,40
+      Cy,2026-06-01,2026-06-29,40
+      Di,2026-06-01,2026-06-08,40
+      Di,2026-09-07,,40
+
+      """,
+    timesheet: """
+      Ann,2026-06-01,54,employer
+      Ann,2026-06-15,38,worker
+      Ann,2026-07-06,43,employer
+      Bo,2026-06-08,37:30,worker
+      Cy,2026-06-15,44,employer
+      Di,2026-06-01,42,employer
+
+      """,
+  }
+}
+
+const summer_run = first_run + "Di,2026-06-22,2:00,0:00,0:00,0:00,0:00\n"
+
+test "--since leaves out just those whose contracts all ended before it" with scenarios {
+  (since, others) = each(("06-22", "Bo Cy Di"), ("06-29", "Cy Di"), ("07-06", "Di"))
+  with_example(() => {
+    rows = rows_of(summer().run("07-06", "--since 2026-{since}"))
+    expect rows[0] == "Ann 3:00 - - 7:00 3:00 2026-08-03"
+    expect rows[1..] == others.words().map(worker => "{worker} - - - - - -")
+  })
+}
+
+test "--since goes with pay runs, and with what's paid ahead" with scenarios {
+  with_example(() => {
+    var books = summer()
+    books.pay("06-22", summer_run.lines(), "--since 2026-06-15")
+    expect rows_of(books.run("07-20", "--paid paid --since 2026-07-06"))
+      == ["Ann 3:00 - - 7:00 3:00 2026-08-03 -", "Di - - - - - - -"]
+    books.pay(
+      "07-20",
+      ["Ann,2026-07-20,8:00,0:00,0:00,0:00,0:00", "Cy,2026-07-20,4:00,0:00,0:00,0:00,0:00"],
+      "--since 2026-06-29",
+    )
+    expect rows_of(books.run("07-20", "--paid paid --since 2026-07-06"))
+      == ["Ann 3:00 - - 7:00 3:00 2026-08-03 -", "Di - - - - - - -"]
+  })
+}
+
+test "a run still settles with those who left before --since" with scenarios {
+  since = "--since 2026-07-06"
+  with_example(() => {
+    var books = summer()
+    books.pay(
+      "07-06",
+      [
+        "Ann,2026-07-06,12:00,0:00,0:00,0:00,0:00", "Bo,2026-07-06,0:00,0:00,2:30,0:00,0:00",
+        "Cy,2026-07-06,4:00,0:00,0:00,0:00,0:00", "Di,2026-07-06,2:00,0:00,0:00,0:00,0:00",
+      ],
+      since,
+    )
+
+    books.timesheet = books.timesheet.replace("37:30,worker", "37:30,employer")
+    books.pay("07-13", ["Bo,2026-07-13,0:00,0:00,0:00,2:30,0:00"], since)
+    books.timesheet = books.timesheet.replace(",44,", ",45,")
+    books.pay("07-20", ["Cy,2026-07-20,0:00,1:00,0:00,0:00,0:00"], since)
+    books.timesheet = books.timesheet.replace(",45,", ",42,")
+    books.pay("07-27", ["Cy,2026-07-27,0:00,0:00,0:00,0:00,3:00"], since)
+    books.pay("08-03", ["Ann,2026-08-03,3:00,0:00,0:00,0:00,0:00"], since)
+
+    // The balances leave Cy out, although he was paid ahead.
+    expect rows_of(books.run("08-03", "--paid paid {since}"))
+      == ["Ann - - - 10:00 - - -", "Di - - - - - - -"]
+  })
+}
+
+test "if --since leaves everyone out, the header is printed alone" with scenarios {
+  bo = each("Bo", "Bo with a name that would widen the table")
+  books = Books {
+    contracts: "{bo},2026-06-01,2026-06-22,40\n",
+    timesheet: "{bo},2026-06-08,37:30,worker\n",
+  }
+
+  with_example(() => {
+    expect books.run("07-06", "--since 2026-06-29") == CommandResult {
+      stdout: "worker  banked  short (employer)  short (worker)  may ask  next payout  in week of\n",
+    }
+
+    expect books.run("07-06", "--since 2026-06-29 --statement") == CommandResult {
+      stdout: "worker  week of  asked by  hours  taken off  over ceiling  paid out  forgiven  "
+        + "deducted  balance\n",
+    }
+  })
+}
+
+test "a mistake about someone whom --since leaves out is still refused" with scenarios {
+  (contract, row, paid, options) = each(
+    ("", "Bo,2026-06-08,37:30,worker\n", "", ""),
+    ("", "Bo,2026-06-08,37:30,worker\n", "", "--statement"),
+    ("bo,2026-09-07,,40\n", "", "", ""),
+    ("Bo,2026-06-08,2026-06-15,40\n", "", "", ""),
+    ("", "", "Bo,2026-06-22,0:00,0:00,0:00,0:01,0:00\n", "--paid paid"),
+    ("", "", "Bo,2026-07-06,0:00,0:00,2:30,0:00,0:00\n", "--paid paid --payroll"),
+  )
+
+  var books = summer()
+  books.contracts += contract
+  books.timesheet += row
+  books.paid += paid
+  with_example(() => {
+    expect books.run("07-06", "--since 2026-06-29 {options}")
+      == CommandResult { exit_code: 1, stderr: books.run("07-06", options).stderr }
+  })
+}
+
+test "--since has to be a Monday, and no later than --through" with scenarios {
+  (since, message) = each(
+    ("07-13", "--since can't be later than --through"),
+    ("06-30", "must be the date of a Monday"),
+  )
+
+  options = each("", "--statement", "--paid paid", "--paid paid --payroll")
+  with_example(() => {
+    answer = summer().run("07-06", "--since 2026-{since} {options}")
+    expect answer.exit_code == 2 and answer.stdout == "" and answer.stderr.contains(message)
+  })
+}
+
+test "--help has --since" with scenarios {
+  with_example(() => {
+    expect run_command("--help").stdout.contains("--since MONDAY")
   })
 }

@@ -77,6 +77,11 @@ pub fn Employment.first_week(self) -> Week {
   @in_order[0].first_week
 }
 
+// The worker has no contract in this week or a later one.
+pub fn Employment.ends_before(self, week: Week) -> Bool {
+  @in_order.all(contract => contract.ends_before(week))
+}
+
 // Returns none if no contract covers the week.
 pub fn Employment.minutes_in(self, week: Week) -> WeekMinutes? {
   claim (result is not none) == @covers(week.number)
