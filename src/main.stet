@@ -49,7 +49,7 @@ fn make_report(options: Options) -> Text {
     }
   }
 
-  claim before report.statement(accounts) {
+  claim before report.statement(accounts, _) {
     every one, _ in accounts {
       every other, _ in accounts { one == other or names.key(one) != names.key(other) }
     }
@@ -84,7 +84,7 @@ fn make_report(options: Options) -> Text {
     accounts.retain((_, account) => not account.employment.ends_before(since))
   }
 
-  if options.statement { return report.statement(accounts) }
+  if options.statement { return report.statement(accounts, options.since) }
   file = options.paid else return report.balances(accounts, none)
   paid = read_file(file, record.parse)
   {

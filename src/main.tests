@@ -502,6 +502,21 @@ test "--since leaves out just those whose contracts all ended before it" with sc
   })
 }
 
+test "the statement begins at --since, with the balances that earlier weeks left" with scenarios {
+  expected = """
+    worker  week of     asked by  hours  taken off  over ceiling  paid out  forgiven  deducted  balance
+    Ann     2026-06-15  worker    -2:00       2:00             -         -         -         -     8:00
+    Bo      2026-06-22  -             -          -             -         -         -      2:30     0:00
+    Cy      2026-06-15  employer  +4:00          -             -         -         -         -     4:00
+
+    """
+
+  with_example(() => {
+    expect summer().run("06-22", "--since 2026-06-15 --statement")
+      == CommandResult { stdout: expected }
+  })
+}
+
 test "--since goes with pay runs, and with what's paid ahead" with scenarios {
   with_example(() => {
     var books = summer()
@@ -600,5 +615,24 @@ test "--since has to be a Monday, and no later than --through" with scenarios {
 test "--help has --since" with scenarios {
   with_example(() => {
     expect run_command("--help").stdout.contains("--since MONDAY")
+  })
+}
+
+test "--since only takes rows out of a drawn staff's tables, and none out of their run" (
+  staff: Staff,
+  position: u8,
+) with scenarios {
+  number = Int(position) % (staff.through + 1)
+  since = "--since {week(number)}"
+  summaries = staff.summaries_since(number)
+  scenarios.run(main, autostart: false, () => {
+    write_files(staff)
+    write_file("paid", run_header)
+    expect printed_rows(staff, since) == summaries.map(balance_row)
+    expect printed_rows(staff, "{since} --statement") == summaries.flat_map(statement_rows)
+    expect printed_rows(staff, "{since} --paid paid")
+      == summaries.map(summary => "{balance_row(summary)} -")
+    expect printed_rows(staff, "{since} --paid paid --payroll")
+      == printed_rows(staff, "--paid paid --payroll")
   })
 }

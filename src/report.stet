@@ -3,6 +3,7 @@ import unicode
 import ./hours
 import ./hours_bank/account { Account, Entry }
 import ./hours_bank/terms { Minutes }
+import ./hours_bank/week { Week }
 
 pub fn balances(accounts: Map<Text, Account>, paid_ahead: Map<Text, Minutes>?) -> Text {
   var rows: List<List<Text>> = [
@@ -31,7 +32,7 @@ pub fn balances(accounts: Map<Text, Account>, paid_ahead: Map<Text, Minutes>?) -
   unicode.format_table(rows, [:left, :right, :right, :right, :right, :right, :left, :right])
 }
 
-pub fn statement(accounts: Map<Text, Account>) -> Text {
+pub fn statement(accounts: Map<Text, Account>, since: Week?) -> Text {
   var rows: List<List<Text>> = [
     [
       "worker", "week of", "asked by", "hours", "taken off", "over ceiling", "paid out", "forgiven",
@@ -39,7 +40,10 @@ pub fn statement(accounts: Map<Text, Account>) -> Text {
     ],
   ]
   for worker, account in accounts {
-    for entry in account.entries { rows.push(statement_row(worker, entry)) }
+    for entry in account.entries {
+      if since is some(first) and entry.week < first { continue }
+      rows.push(statement_row(worker, entry))
+    }
   }
 
   unicode.format_table(

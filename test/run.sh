@@ -30,6 +30,12 @@ test "$(tr -s ' ' < balances | grep -c ' 80:00 - - - 5:00 2036-09-22$')" = 1000
 run --through 2036-09-15 --statement > statement
 test "$(tr -s ' ' < statement | grep -c ' employer +5:00 - 5:00 - - - 80:00$')" = 110000
 
+# From the last summer on, the statement has just its 26 weeks, with the same figures.
+run --through 2036-09-15 --statement --since 2036-03-24 > season
+test "$(wc -l < season)" -eq 26001
+awk 'NR == 1 || $2 >= "2036-03-24"' statement | tr -s ' ' > expected
+tr -s ' ' < season | cmp - expected
+
 # Weekly runs have paid each worker 45:10 in all, until four weeks ago. Each has earned 550 hours
 # over the ceiling, of which 20 came since, and 48 were paid out in each of the 10 winters.
 python3 - <<'END'

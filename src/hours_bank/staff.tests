@@ -134,6 +134,19 @@ pub fn Staff.summaries(self) -> List<Summary> {
   summaries.sorted_by(summary => contracts.find_where(row => row.worker == summary.worker) else 0)
 }
 
+// What's left of the summaries when the weeks before this one aren't printed.
+pub fn Staff.summaries_since(self, since: Size) -> List<Summary> {
+  var summaries = @summaries()
+  for number, career in @careers {
+    if career.slots()[since..].all(slot => slot.contracted is none) {
+      summaries.retain(summary => summary.worker != name(number))
+    }
+  }
+
+  for edit summary in summaries { summary.entries.retain(entry => entry.week >= week(since)) }
+  summaries
+}
+
 fn summarize(worker: Str, slots: [Slot], limits: Limits, through: Size) -> Summary {
   var model = Model.new(limits), entries = List<Entry>()
   for at, slot in slots[..through + 1] {
