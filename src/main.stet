@@ -4,6 +4,7 @@ import cli
 import io
 import system
 import ./hours { Hours }
+import ./hours_bank/account { Account }
 import ./hours_bank/hotel
 import ./hours_bank/payroll
 import ./hours_bank/terms { Limits }
@@ -42,6 +43,8 @@ Options is cli.Cli {
 type BadInput { message: Text }
 
 fn make_report(options: Options) -> Text {
+  proved require if options.payroll { options.paid is not none and not options.statement }
+
   // No report has two workers whose names look alike.
   claim before report.balances(accounts, _) {
     every one, _ in accounts {
@@ -63,6 +66,18 @@ fn make_report(options: Options) -> Text {
     }
   }
 
+  // `--since` changes no account, and only leaves out those who had left for good before it.
+  claim before report.balances(accounts, _) { are_current(accounts, options.since) }
+  claim before report.statement(accounts, since) {
+    since == options.since and are_current(accounts, since)
+  }
+
+  // It never costs anyone a payment: a run is worked out from every account, and printed whole.
+  claim before payroll.next_run(_, accounts, _, _) { are_current(accounts, none) }
+  claim before record.format(run) {
+    any payroll.next_run returned due { run == due }
+  }
+
   contracts = read_file(options.contracts, input.parse_contracts)
   timesheet = read_file(options.timesheet, input.parse_timesheet)
   limits = Limits {
@@ -81,6 +96,12 @@ fn make_report(options: Options) -> Text {
 
   // A run only has a row for a leaver if something is still to be settled, so it drops nobody.
   if options.since is some(since) and not options.payroll {
+    prove every worker, account in accounts {
+      account.employment.ends_before(since) == hotel.has_left_before(worker, since, contracts)
+    } by {
+      hotel.account_ends_with_contracts(account, worker, since, contracts)
+    }
+
     accounts.retain((_, account) => not account.employment.ends_before(since))
   }
 
@@ -95,6 +116,20 @@ fn make_report(options: Options) -> Text {
     }
   } catch mistake {
     fail BadInput { message: "{file}: {mistake}" }
+  }
+}
+
+// These are the settled accounts, unchanged, of just those with a contract in that week or a later
+// one. With no week, they're all of them.
+spec fn are_current(accounts: Map<Text, Account>, since: Week?) -> Bool {
+  any hotel.settle(contracts, _, _, _) returned settled {
+    every worker, account in accounts {
+      settled.get(worker) is some(theirs) and identical(account, theirs)
+    }
+      and every worker, _ in settled {
+        accounts.has(worker)
+          != (since is some(week) and hotel.has_left_before(worker, week, contracts))
+      }
   }
 }
 

@@ -33,6 +33,21 @@ pub fn balances(accounts: Map<Text, Account>, paid_ahead: Map<Text, Minutes>?) -
 }
 
 pub fn statement(accounts: Map<Text, Account>, since: Week?) -> Text {
+  // The table has a row for each entry from that week on, and for nothing else.
+  claim before unicode.format_table(printed, _) {
+    every worker, account in accounts {
+      every entry in account.entries {
+        (since is some(first) and entry.week < first) or printed.has(statement_row(worker, entry))
+      }
+    }
+  }
+
+  claim before statement_row(worker, entry) {
+    accounts.get(worker) is some(account)
+      and account.entries.has(entry)
+      and if since is some(first) { entry.week >= first }
+  }
+
   var rows: List<List<Text>> = [
     [
       "worker", "week of", "asked by", "hours", "taken off", "over ceiling", "paid out", "forgiven",

@@ -170,6 +170,28 @@ fn enter_rows(edit accounts: Map<Text, Account>, rows: [WorkedWeek]) fails Probl
   }
 }
 
+// All of the worker's contracts ended before this week.
+pub spec fn has_left_before(worker: Str, week: Week, contracts: [StaffContract]) -> Bool {
+  every row in contracts {
+    if row.worker == worker { row.contract.last_week is some(last) and last < week }
+  }
+}
+
+pub proof fn account_ends_with_contracts(
+  account: Account,
+  worker: Str,
+  week: Week,
+  contracts: [StaffContract],
+) {
+  require is_permutation(account.employment.in_order, contracts_of(contracts, worker))
+  claim account.employment.ends_before(week) == has_left_before(worker, week, contracts)
+
+  permutation_has_same_items(account.employment.in_order, contracts_of(contracts, worker))
+  prove every row in contracts {
+    if row.worker == worker { contracts_of(contracts, worker).has(row.contract) }
+  }
+}
+
 // These are the accounts that were `opened`, with just these rows entered.
 spec fn are_filled(
   accounts: Map<Text, Account>,
