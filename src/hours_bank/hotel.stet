@@ -186,7 +186,6 @@ pub proof fn account_ends_with_contracts(
   require is_permutation(account.employment.in_order, contracts_of(contracts, worker))
   claim account.employment.ends_before(week) == has_left_before(worker, week, contracts)
 
-  permutation_has_same_items(account.employment.in_order, contracts_of(contracts, worker))
   prove every row in contracts {
     if row.worker == worker { contracts_of(contracts, worker).has(row.contract) }
   }
