@@ -63,7 +63,7 @@ Then `Ann,2026-08-10,43,employer` is entered late, and Bo's week of 2026-09-14 i
     Ann,2026-11-30,13:00,3:00,0:00,0:00,0:00
     Bo,2026-11-30,0:00,0:00,0:00,2:00,0:00
 
-*Earned* is all that a worker's statement shows as over the ceiling or paid out, and *paid* is all their `overtime` and `back_pay` in the record. *Taken* is all their `deduct`, less their `refund`.
+*Earned* is all that a worker's whole statement, without `--since`, shows as over the ceiling or paid out, and *paid* is all their `overtime` and `back_pay` in the record. *Taken* is all their `deduct`, less their `refund`.
 
 | Column | What it has |
 |-|-|
@@ -88,6 +88,19 @@ The first run then puts right whatever was paid too little or too much. With a h
 The command prints no report and exits with 1 if the record has no header, a row that can't be read, a name that isn't exactly a contract's, two rows with the same worker and date, or a worker for whom taken is negative. With `--payroll`, it also does for a row dated at or after `--through`. It exits with 2 for `--payroll` without `--paid`, or either with `--statement`.
 
 **A limit:** being paid ahead doesn't change the bank. So hours that were paid ahead can still be taken off, and only later overtime recovers them. Look at "paid ahead" before you grant time off.
+
+### Past seasons
+
+Old contracts and rows have to stay in the files. To leave them out of the tables, set `--since MONDAY` once a season, beside the limits. It goes with the balances, `--statement`, `--paid` and `--payroll` alike. In the first example, `--since 2026-10-05` leaves out Bo.
+
+- A worker whose contracts all ended before that week is left out. Anyone with a contract in that week or a later one stays, even if it begins after `--through`.
+- The statement also leaves out everyone's rows for earlier weeks.
+- Hours still count from each worker's first week. The rows that remain have the same figures and order, and nobody is added. The tables are only as wide as those rows, and with none, the header is printed alone.
+- The files are still checked in full, so a mistake is refused even if it's about someone who is left out.
+
+**A pay run is the same with `--since` as without.** Someone who left long ago only has a row if they still have something to be paid, deducted or refunded, or their `paid_ahead` has changed, as after a late correction. Payroll and the record need that row.
+
+`--since` may be the same week as `--through`. A later week, or a date that isn't a Monday, prints no report and exits with 2.
 
 ### Names that look alike
 
@@ -146,6 +159,14 @@ These hold for any record that's accepted, however the files have changed since 
 - A record is refused for a name with no contract, two rows with the same worker and date, negative taken or a total above 2^56 minutes, and by a run for a row that isn't earlier. It's accepted otherwise.
 - A record with its run's rows appended is accepted by any later run for the same staff. Writing them as CSV and reading that back is only tested.
 
+**Past seasons**
+
+- With `--since`, the tables are made from the very accounts that `hotel.settle` gave, less just those of workers whose contracts all ended before that week.
+- The statement has a row for each of their entries from that week on, and none is made for an earlier one.
+- A pay run is worked out from every account, and none of its rows is dropped.
+
+That the rows keep their order, and print the same text, is only tested.
+
 **An account**
 
 - Its entries and its balance are what a new bank decides when it's given each week in turn, skipped ones too, and the worker leaves whenever a contract ends and no other follows at once. So all that's proved of a bank holds for an account.
@@ -170,7 +191,7 @@ The rules about many weeks are in src/hours_bank/laws.stet and account_laws.stet
 ## What's only tested
 
 - Turning dates into weeks and back. The proofs know a week by its number.
-- Reading the options and the files, printing the tables, and the exit codes. Both of the command's tables are compared with a model that follows each minute, on drawn staffs of several workers with gaps, changes of hours and shuffled rows.
+- Reading the options and the files, printing the tables, and the exit codes. Both of the command's tables are compared with a model that follows each minute, on drawn staffs of several workers with gaps, changes of hours and shuffled rows, with and without `--since`.
 - That a printed run reads back from its record, with odd names, other columns or no last line break.
 - The order of the workers, and which worker, week, line and reason a refusal names.
 
