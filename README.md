@@ -136,45 +136,50 @@ It's in src/hours_bank/, counts in minutes, and uses no files or clock. It takes
 
 ## What's proved
 
-These hold for any limits and any run of weeks, in every call that returns. The proofs reach from the lists that `hotel.settle` is given to the values that its accounts report, and on to a pay run's rows. They don't cover the text on either side, apart from these rules on names.
+These hold for any limits and any run of weeks, in every call that returns. The proofs start from contracts, timesheet rows and limits that have been read, and end with the figures in the accounts and in a pay run. Reading and printing are only tested, apart from what's said here of names and past seasons.
 
 **Names**
 
-- A name that's read from any of the files is never blank, once the spaces around it are dropped.
-- The command never prints a table or a pay run with two workers whose names have the same key. That the key ignores just the four kinds of difference above is only tested.
-- The search for look-alikes finds a pair only if they differ and have the same key, and finds the one whose second spelling comes first.
+- A name that's read from any of the files is never empty or just spaces. It can still be just invisible characters.
+- No table or pay run has two workers whose names look alike.
+- Two names are reported as look-alikes only if they look alike. Of several pairs, it's the one whose second spelling comes first.
+
+In the last two, names look alike if the command's own comparison says so. That it ignores just the four kinds of difference above is only tested.
 
 **The staff**
 
-- `hotel.settle` refuses contracts that end before they begin or overlap, a week entered twice or with no contract, and a difference with no asker. It accepts everything else.
-- It returns an account for just those who have begun by the coming week, settled through the chosen one. Each has its own worker's contracts, and just the differences that their rows give, in the right weeks and with who asked.
+- `hotel.settle` refuses contracts that end before they begin or overlap, a week entered twice or with no contract, and a long or short week that doesn't say who asked. It accepts everything else. Timesheet rows after the `through` week are left out, and get none of these checks.
+- It returns an account, settled to the end of that week, for just those who have begun by the week after. Each has its own worker's contracts, and just the long and short weeks that their rows give, with the right dates and who asked.
 
 **A pay run**
 
-These hold for any record that's accepted, however the files have changed since it was written.
+These hold for any record that's accepted, however the files have changed since it was written. They take the record's word for what was paid, and today's files for what was earned, so a row that's lost from either goes unnoticed.
 
 - Once a run is appended, each worker has been paid exactly their overtime so far, plus what their latest row shows as paid ahead. No run pays more than is unpaid.
 - What's been taken from their pay is then exactly what their statement deducts.
-- Each amount is as the table above gives it, and a worker has one row if there's something to tell, and otherwise none. `payroll.paid_ahead` is exact too, by the rows up to the account's week.
-- A record is refused for a name with no contract, two rows with the same worker and date, negative taken or a total above 2^56 minutes, and by a run for a row that isn't earlier. It's accepted otherwise.
+- Each amount is as the table under "Payroll" gives it. A worker has one row if there's something to pay, deduct or refund, or their `paid_ahead` has changed, and otherwise none.
+- `payroll.paid_ahead` gives just how far each worker was paid ahead, by the record's rows up to the `through` week.
+- A record whose rows can be read is refused for a name with no contract, two rows with the same worker and date, more refunded than deducted, or a total above 2^56 minutes. A run also refuses a row dated at or after its own week. Nothing else is refused.
 - A record with its run's rows appended is accepted by any later run for the same staff. Writing them as CSV and reading that back is only tested.
 
 **Past seasons**
 
-- With `--since`, the tables are made from the very accounts that `hotel.settle` gave, less just those of workers whose contracts all ended before that week.
-- The statement has a row for each of their entries from that week on, and none is made for an earlier one.
+- `--since` changes no account. The tables are made from all the accounts, less just those of workers whose contracts all ended before that week.
+- For the workers who stay, the statement has a row for each entry from that week on, and none is made for an earlier one.
 - A pay run is worked out from every account, and none of its rows is dropped.
 
-That the rows keep their order, and print the same text, is only tested.
+It's only tested that the balances have a row for each worker who stays, and that each table's rows appear once, in order and with the right figures.
 
 **An account**
 
-- Its entries and its balance are what a new bank decides when it's given each week in turn, skipped ones too, and the worker leaves whenever a contract ends and no other follows at once. So all that's proved of a bank holds for an account.
+From here on, "paid" means shown as overtime in the statement. Hours that a pay run paid ahead don't count, and can still be taken off.
+
+- Its statement and its balance come from putting every week through a bank in turn, even a week with no row, so the rules under "A bank" hold for it too. The worker leaves whenever a contract ends and no other follows at once.
 - Every extra minute is banked, taken off or paid, and only one of these. Every short minute is open, set against extra hours, forgiven or deducted.
 - Recording a week adds exactly its difference from the contracted hours, and a refused week changes nothing.
-- Pay is deducted only in a week in which the worker leaves, and then nothing stays open. In no week is more deducted than if the employer had cut none short.
+- Pay is deducted only in a week in which the worker leaves, and then nothing stays open. In no week is more deducted than if the employer had cut none short. That's about deductions alone: the employer's short weeks do use up extra hours that would have been paid as overtime.
 - If the worker works to contract, nothing is paid before the reported payout, and then just its minutes, whether that's for their age or for leaving.
-- A manager can ask for just the reported hours. They fit in the week, none of them goes over the ceiling, and every further one does. It's 0 with no contract.
+- "May ask" is exact. Those hours fit in the coming week, none of them goes over the ceiling, and every further one does. It's 0 if the worker has no contract that week.
 
 **A bank**
 
@@ -182,8 +187,8 @@ That the rows keep their order, and print the same text, is only tested.
 - It never holds more than its ceiling. Just the minutes that make up no shortfall and don't fit under the ceiling go straight to overtime.
 - Banked minutes are taken off, oldest first, or paid by their deadline. The employer's shortfalls are made up, oldest first, or forgiven by theirs. Unless the worker leaves, nothing is paid out or forgiven sooner.
 - While the worker stays, extra hours change neither the week nor the size of the next payout.
-- Only time off that the worker asked for is ever owed or deducted. What the bank doesn't cover is owed in full, up to the lower of the two counts, so just the rest is spared. The recount then goes on from what's really owed.
-- A worker never owes, and is never charged, more than a colleague with any ceiling who is never cut short, and works the same weeks less the hours that the worker was paid as over the ceiling.
+- Only time off that the worker asked for is ever owed or deducted. What the bank doesn't cover is owed in full, up to the lower of the two counts under "Short weeks and final pay", and just the rest is spared. The recount then goes on from what's really owed.
+- Take a colleague who works the same weeks, but without the employer's cuts or the hours that the worker was paid as over the ceiling. Whatever that colleague's ceiling, the worker never owes more, and is never charged more.
 - Take any week's report. When the worker next leaves, they're charged at most what it showed them owing, plus their own time off since, less all the extra minutes since that stayed under the ceiling and were too recent to have been paid out. So time off that was spared is never charged afterwards.
 
 The rules about many weeks are in src/hours_bank/laws.stet and account_laws.stet, those about what a run leaves are in payroll_laws.stet, and the rest are beside the code.
