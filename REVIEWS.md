@@ -44,3 +44,32 @@ README.md or NOTES.md names each of these, so they aren't counted as bugs. I saw
 7. **A run prints a name such as `=1+1` as it is,** which a spreadsheet would take for a formula.
 
 One more is a refusal, and so is safe. NOTES.md says that columns may be added and that each header holds for the rows below it. But a later header with more columns than the first exits with 1, as a row with "a different number of cells".
+
+## 2027-01-09, at e7141a2
+
+A second review of the same code, which looks where the one above didn't. I found no new bug. The two above are still open. The examples have the same contracts, limits and conventions as above.
+
+### What I tried
+
+- Changing one week and comparing pay, on about 8 million drawn histories through the built command. The changes were more extra hours, less time off, a smaller cut and another asker. Overtime less deductions always came to extra less short, plus what was forgiven. Items 1 and 2 below came from this.
+- The library from another project, on 3,000 workers with renewals and gaps. Recording a week at a time, with refused calls in between, agreed with `hotel.settle`. Forecasts came true and weekly pay runs added up, with limits from 0 to the largest and dates from the year 0 to past 9999.
+- 4,000 pairs of names in several scripts, against Python's Unicode tables. Just the look-alikes were refused. Names with line breaks, escapes or direction marks print safely in the balances, and read back from a run.
+- 500 records of six runs each, saved between runs as a spreadsheet might, with moved or added columns, shuffled rows, quotes, CR LF or a byte-order mark. Each gave the same runs as a plain record. I left out the endings of the two bugs above.
+- Empty or swapped files, missing, misspelt or doubled columns, semicolons and UTF-16. All were refused.
+- 100,000 leavers over 30 years, a record of a million rows, and a `--through` in 9026 for 200 workers. None took more than about 2 s.
+
+### For the owner to decide
+
+The program follows README.md and NOTES.md in each of these, so they aren't counted as bugs. Neither page warns of the first two, which come from rules that meet.
+
+1. **Working more can pay less, and so can a week that's corrected to the employer's.** Ann works 20 on 06-01, 30 (own) on 06-15, 50 on 06-29 and 60 on 08-03, her last week. She's paid 20:00 of overtime.
+   - If she also works 50 on 06-08, she's paid just 10:00. Her time off is then spared, and so becomes a later shortfall of the employer's, which uses up hours of 08-03. Nothing is forgiven, where 20:00 were.
+   - If instead 06-15 is entered as the employer's, she's also paid just 10:00. SPEC.md says that the employer's shortfall "never reduces pay", but what's proved covers only deductions.
+2. **One short week can be forgiven many times over.** Ann works 30 on 06-01, the only week that's cut. Then she works 60 on 06-08, 20 (own) on 06-15, 50 on 08-17 and 09-14, and 30 (own) on 09-21, her last week. For a cut of 10:00, she has 20:00 forgiven, and is paid 20:00. With no cut she'd work more and be paid 10:00. The hours of 09-14 are paid as over the ceiling, and yet cover 09-21 in the uncut count. It doesn't wear off: if she stays and works those five weeks four times, 16 weeks apart, she has 50:00 forgiven and is paid 80:00, against 40:00 with no cut.
+3. **A run through a mistyped later year deducts from someone who still works there.** Bo, until 09-28, works 30 (own) on 06-08. A run through 2027-06-21, meant for 2026-06-22, deducts 10:00 with no warning. Once it's appended, every run up to that date exits with 1 until its rows are removed by hand.
+4. **A row that's added by hand at the end of a reordered record is misread.** The record's header is `worker,through,deduct,refund,overtime,back_pay,paid_ahead`, and a run has been appended. Ann worked 54 on 06-01. Her 4:00 of overtime is added last, in the top header's order, as `Ann,2026-06-15,0:00,0:00,4:00,0:00,0:00`. It's read by the run's header, so the run through 06-22 pays the 4:00 again and refunds 4:00 that were never deducted.
+5. **A renewal that begins a week late counts as leaving.** Ann, until 06-08 and again from 06-22, works 30 (own) on 06-01, and has 10:00 deducted. So does `Işık`, renewed on time as `IŞIK`.
+6. **README.md's `pay` isn't safe to repeat.** A second `pay 2026-06-22` is refused, but empties run.csv first, so payroll's rows are left only in the record. Two at once can both print and append the same run, and only the next run is refused.
+7. **Ditto marks can hide a timesheet row.** If two rows running end in a bare `"` in a column of notes, CSV reads the second as part of the first's note. That week counts as worked to contract, with exit code 0.
+
+One more is only wording. If a caller of the library records 06-15 and then 06-01, the refusal says "that week is already entered", though it never was.
