@@ -1,7 +1,7 @@
 # Notes
 
 ## Open questions
-- Should `--since` ever leave a row out of a pay run? Its ticket leaves those who have left out of all that's printed, but doesn't name rules 10 and 11. A leaver only has a row if there's something to pay, deduct or refund, or their `paid_ahead` has changed, so dropping it would break one of those rules: final pay or a late correction would never reach payroll or the record. Until the owner says otherwise, a run is the same with `--since` as without.
+None.
 
 ## Rules that must always hold
 1. Every extra minute that I work is still banked, taken off or paid, and only one of these. README.md gives the limit for hours that were paid ahead.
