@@ -267,7 +267,13 @@ const first_run =
   "Ann,2026-06-22,4:00,0:00,0:00,0:00,0:00\nBo,2026-06-22,0:00,0:00,2:30,0:00,0:00\n"
 
 // The three files of a hotel that keeps a record of its pay runs.
-type Books { contracts: Text, timesheet: Text, paid: Text = run_header, ceiling: Int = 10 }
+type Books {
+  contracts: Text,
+  timesheet: Text,
+  paid: Text = run_header,
+  ceiling: Int = 10,
+  year: Int = 2026,
+}
 
 fn ann_bo_and_cy(ann: Str = "Ann") -> Books {
   Books {
@@ -276,13 +282,13 @@ fn ann_bo_and_cy(ann: Str = "Ann") -> Books {
   }
 }
 
-// `through` is a month and a day in 2026.
+// `through` is a month and a day in the books' year.
 fn Books.run(self, through: Str, options: Str) -> CommandResult {
   write_file("contracts", "worker,first_week,last_week,weekly_hours\n{@contracts}")
   write_file("timesheet", "worker,week,worked,asked_by\n{@timesheet}")
   write_file("paid", @paid)
   run_command(
-    "contracts timesheet --through 2026-{through} --ceiling {@ceiling} --pay-after 4 "
+    "contracts timesheet --through {@year}-{through} --ceiling {@ceiling} --pay-after 4 "
       + "--forgive-after 8 {options}"
   )
 }
@@ -446,6 +452,57 @@ test "a period can't be run again" with scenarios {
       stderr: "hours-bank: paid: Ann: there's a row through 2026-06-22, "
         + "so the next run has to be through a later week\n",
     }
+  })
+}
+
+// The record has Ann's overtime and Bo's deduction, from rows that this timesheet may have lost.
+fn paid_in_july(rows: Str) -> Books {
+  Books {
+    contracts: "Ann,2026-06-01,,40\nBo,2026-06-01,2026-06-22,40\n",
+    timesheet: rows,
+    paid: run_header
+      + "Ann,2026-07-20,14:00,0:00,0:00,0:00,0:00\nBo,2026-07-20,0:00,0:00,2:30,0:00,0:00\n",
+  }
+}
+
+fn lost_rows(earliest: Str) -> CommandResult {
+  CommandResult {
+    exit_code: 1,
+    stderr: "hours-bank: paid: the record begins on {earliest}, and the timesheet has no row "
+      + "that early. Old rows must stay in the timesheet\n",
+  }
+}
+
+test "a fresh timesheet is refused with the old record" with scenarios {
+  rows = each("Ann,2027-06-07,54,employer\n", "")
+  options = each("", "--payroll", "--since 2027-06-07", "--payroll --since 2027-06-07")
+  books = Books { ..paid_in_july(rows), year: 2027 }
+  with_example(() => {
+    expect books.run("07-19", "--paid paid {options}") == lost_rows("2026-07-20")
+  })
+}
+
+test "a fresh timesheet is accepted without the record, or with its old rows back" with scenarios {
+  with_example(() => {
+    var books = Books { ..paid_in_july("Ann,2027-06-07,54,employer\n"), year: 2027 }
+    expect rows_of(books.run("07-19", "")) == ["Ann - - - 10:00 - -", "Bo - - - - - -"]
+    books.timesheet += ann_bo_and_cy().timesheet
+    books.pay("07-19", ["Ann,2027-07-19,14:00,0:00,0:00,0:00,0:00"])
+  })
+}
+
+test "the record may begin in the timesheet's earliest week, but no sooner" with scenarios {
+  with_example(() => {
+    var books = paid_in_july("Ann,2026-07-20,40,employer\n")
+    books.pay("08-17", [
+      "Ann,2026-08-17,0:00,0:00,0:00,0:00,14:00", "Bo,2026-08-17,0:00,0:00,0:00,2:30,0:00",
+    ])
+
+    expect paid_in_july("Ann,2026-07-27,40,employer\n").run("08-17", "--paid paid --payroll")
+      == lost_rows("2026-07-20")
+
+    var empty = Books { ..paid_in_july(""), paid: run_header }
+    empty.pay("08-17", [])
   })
 }
 
