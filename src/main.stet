@@ -6,7 +6,7 @@ import system
 import ./hours { Hours }
 import ./hours_bank/account { Account }
 import ./hours_bank/hotel
-import ./hours_bank/payroll
+import ./hours_bank/payroll { PayRow }
 import ./hours_bank/terms { Limits }
 import ./hours_bank/week { Week }
 import ./input
@@ -78,6 +78,10 @@ fn make_report(options: Options) -> Text {
     any payroll.next_run returned due { run == due }
   }
 
+  // No run, and nothing that's paid ahead, comes from a record that begins before the timesheet.
+  claim before payroll.next_run(_, _, paid, _) { is_within_timesheet(paid) }
+  claim before payroll.paid_ahead(_, _, paid) { is_within_timesheet(paid) }
+
   contracts = read_file(options.contracts, input.parse_contracts)
   timesheet = read_file(options.timesheet, input.parse_timesheet)
   limits = Limits {
@@ -130,6 +134,15 @@ spec fn are_current(accounts: Map<Text, Account>, since: Week?) -> Bool {
         accounts.has(worker)
           != (since is some(week) and hotel.has_left_before(worker, week, contracts))
       }
+  }
+}
+
+// The accounts were settled from a timesheet that goes back as far as each of these rows.
+spec fn is_within_timesheet(paid: [PayRow]) -> Bool {
+  any hotel.settle(_, timesheet, _, _) returned _ {
+    every row in paid {
+      any worked in timesheet { worked.week <= row.through }
+    }
   }
 }
 

@@ -506,6 +506,35 @@ test "the record may begin in the timesheet's earliest week, but no sooner" with
   })
 }
 
+type FewWeeks = Set<WeekNumber> where it.size <= 3
+type WeekNumber = Int where 0 <= it <= 5
+
+test "a record is refused just if it begins before the timesheet, and else can take its run" (
+  worked: FewWeeks,
+  paid: FewWeeks,
+  through: WeekNumber,
+) with scenarios {
+  var books = Books {
+    contracts: "Ann,2026-06-01,,40\nBo,2026-06-01,,40\n",
+    timesheet: worked.map(number => "Bo,{week(number)},{40 + number * 4},employer\n").join(""),
+    paid: run_header + paid.map(number => "Ann,{week(number)},1:00,0,0,0,0\n").join(""),
+  }
+
+  date = "{week(through)}".trim_prefix("2026-")
+  with_example(() => {
+    balances = books.run(date, "--paid paid")
+    due = books.run(date, "--paid paid --payroll")
+    if paid.keys().min() is some(first) and worked.all(number => number > first) {
+      expect balances == lost_rows("{week(first)}") and due == balances
+    } else {
+      expect balances.exit_code == 0
+      expect due.exit_code == if paid.all(number => number < through) { 0 } else { 1 }
+      books.paid += due.stdout
+      expect books.run("07-20", "--paid paid --payroll").exit_code == 0
+    }
+  })
+}
+
 test "a damaged record gives a run that can be appended, or a refusal" (
   position: u8,
   new_byte: Ascii?,
