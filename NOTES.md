@@ -18,6 +18,7 @@ None.
 12. Any pay run can be appended to its record, and read back for the next.
 13. `--since` never changes a figure of mine that's printed.
 14. `--since` never leaves me out if I have a contract in that week or a later one.
+15. I'm never given a pay run from a record that begins before the timesheet does.
 
 ## Other rules
 - An employer's short week uses banked hours, and later extra hours make up what's left. Those count as taken off, so they aren't also paid as overtime.
@@ -40,6 +41,7 @@ None.
 - The record's columns go by name, as in the other files, and others may be added. Each header holds for the rows below it, so a run can be appended to a record whose columns are in another order.
 - A run can be appended to a record whose last line has no line break.
 - A run prints names as they are, even one that a spreadsheet would take for a formula, since it has to be read back.
+- A record that begins before the timesheet is refused once its rows can be read, and before any other mistake in it.
 - A run with no rows leaves no date in the record, so it doesn't move the line between `back_pay` and `overtime`, and can be run again.
 - Taken is only refused if it's negative over the whole record, so a refund may be dated before its deduction.
 - A worker whose paid or taken is above 2^56 minutes is a mistake in the record, since a run couldn't print it.

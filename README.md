@@ -87,6 +87,10 @@ The first run then puts right whatever was paid too little or too much. With a h
 
 The command prints no report and exits with 1 if the record has no header, a row that can't be read, a name that isn't exactly a contract's, two rows with the same worker and date, or a worker for whom taken is negative. With `--payroll`, it also does for a row dated at or after `--through`. It exits with 2 for `--payroll` without `--paid`, or either with `--statement`.
 
+**Old rows must stay in the timesheet,** or what was paid for them would be set against later hours. To take back a mistaken row, set it to the contract's hours in place of deleting it. With `--paid`, the command refuses a record that has a row dated before the timesheet's earliest week, or any row at all if the timesheet has none. It prints no report, exits with 1, and gives the record's earliest date. Every timesheet row counts, whoever's it is, even one that matches the contract, and `--through` and `--since` make no difference.
+
+**A limit:** any other lost row still goes unnoticed.
+
 **A limit:** being paid ahead doesn't change the bank. So hours that were paid ahead can still be taken off, and only later overtime recovers them. Look at "paid ahead" before you grant time off.
 
 ### Past seasons
@@ -153,14 +157,15 @@ In the last two, names look alike if the command's own comparison says so. That 
 
 **A pay run**
 
-These hold for any record that's accepted, however the files have changed since it was written. They take the record's word for what was paid, and today's files for what was earned, so a row that's lost from either goes unnoticed.
+These hold for any record that's accepted, however the files have changed since it was written. They take the record's word for what was paid, and today's files for what was earned, so, apart from the first rule here, a row that's lost from either goes unnoticed.
 
+- The command never works out a run, or what's paid ahead, from a record that begins before the timesheet does. That check refuses no other record.
 - Once a run is appended, each worker has been paid exactly their overtime so far, plus what their latest row shows as paid ahead. No run pays more than is unpaid.
 - What's been taken from their pay is then exactly what their statement deducts.
 - Each amount is as the table under "Payroll" gives it. A worker has one row if there's something to pay, deduct or refund, or their `paid_ahead` has changed, and otherwise none.
 - `payroll.paid_ahead` gives just how far each worker was paid ahead, by the record's rows up to the `through` week.
-- A record whose rows can be read is refused for a name with no contract, two rows with the same worker and date, more refunded than deducted, or a total above 2^56 minutes. A run also refuses a row dated at or after its own week. Nothing else is refused.
-- A record with its run's rows appended is accepted by any later run for the same staff. Writing them as CSV and reading that back is only tested.
+- The library refuses a record for a name with no contract, two rows with the same worker and date, more refunded than deducted, or a total above 2^56 minutes. A run also refuses a row dated at or after its own week. It refuses nothing else.
+- A record with its run's rows appended is accepted by the library in any later run for the same staff. Writing them as CSV, reading that back, and that it still begins no sooner than the timesheet are only tested.
 
 **Past seasons**
 

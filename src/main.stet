@@ -113,6 +113,7 @@ fn make_report(options: Options) -> Text {
   file = options.paid else return report.balances(accounts, none)
   paid = read_file(file, record.parse)
   {
+    record.check_within_timesheet(paid, timesheet)
     if options.payroll {
       record.format(payroll.next_run(contracts, accounts, paid, options.through))
     } else {
