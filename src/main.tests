@@ -268,7 +268,9 @@ const first_run =
 
 // The three files of a hotel that keeps a record of its pay runs.
 type Books {
+  contracts_header: Text = "worker,first_week,last_week,weekly_hours",
   contracts: Text,
+  timesheet_header: Text = "worker,week,worked,asked_by",
   timesheet: Text,
   paid: Text = run_header,
   ceiling: Int = 10,
@@ -284,8 +286,8 @@ fn ann_bo_and_cy(ann: Str = "Ann") -> Books {
 
 // `through` is a month and a day in the books' year.
 fn Books.run(self, through: Str, options: Str) -> CommandResult {
-  write_file("contracts", "worker,first_week,last_week,weekly_hours\n{@contracts}")
-  write_file("timesheet", "worker,week,worked,asked_by\n{@timesheet}")
+  write_file("contracts", "{@contracts_header}\n{@contracts}")
+  write_file("timesheet", "{@timesheet_header}\n{@timesheet}")
   write_file("paid", @paid)
   run_command(
     "contracts timesheet --through {@year}-{through} --ceiling {@ceiling} --pay-after 4 "
@@ -551,6 +553,75 @@ test "a damaged record gives a run that can be appended, or a refusal" (
       books.paid += answer.stdout
       books.pay("08-17", [])
     }
+  })
+}
+
+fn hidden_row(file: Str, line: Int) -> CommandResult {
+  CommandResult {
+    exit_code: 1,
+    stderr: "hours-bank: {file}: a cell has both a line break and a date, "
+      + "so a stray quote may be hiding a row, on line {line}\n",
+  }
+}
+
+// Ann works 9:00 extra in three weeks, with a note on each.
+fn with_notes(notes: [Str; 3], is_note_last: Bool = true) -> Books {
+  weeks = ["2026-06-01,44,employer", "2026-06-08,43,employer", "2026-06-15,42,employer"]
+  var books = Books { contracts: "Ann,2026-06-01,,40\n", timesheet: "" }
+  books.timesheet_header = if is_note_last {
+    "worker,week,worked,asked_by,note"
+  } else {
+    "worker,note,week,worked,asked_by"
+  }
+
+  for at, note in notes {
+    books.timesheet += if is_note_last {
+      "Ann,{weeks[at]},{note}\n"
+    } else {
+      "Ann,{note},{weeks[at]}\n"
+    }
+  }
+
+  books
+}
+
+test "stray quotes in the timesheet are refused, whatever --through is" with scenarios {
+  (second, third) = each((`"`, `"`), (`"gala`, `dinner"`))
+  books = with_notes(["wedding", second, third], is_note_last: each(true, false))
+  through = each("06-22", "06-01")
+  with_example(() => { expect books.run(through, "") == hidden_row("timesheet", 3) })
+}
+
+test "ditto marks in the contracts are refused" with scenarios {
+  books = Books {
+    contracts_header: "worker,first_week,last_week,weekly_hours,note",
+    contracts: "Ann,2026-06-01,2026-06-08,40,\"\nAnn,2026-06-15,,40,\"\n",
+    timesheet: "Ann,2026-06-01,30,worker\n",
+  }
+
+  with_example(() => { expect books.run("07-20", "") == hidden_row("contracts", 2) })
+}
+
+test "ditto marks in the record are refused" with scenarios {
+  books = Books {
+    contracts: "Ann,2026-06-01,,40\nBo,2026-06-01,,40\n",
+    timesheet: "Ann,2026-06-01,54,employer\nBo,2026-06-01,53,employer\n",
+    paid: """
+      {run_header.trim()},note
+      Ann,2026-06-22,4:00,0:00,0:00,0:00,0:00,"
+      Bo,2026-06-22,3:00,0:00,0:00,0:00,0:00,"
+
+      """,
+  }
+
+  options = each("--paid paid", "--paid paid --payroll")
+  with_example(() => { expect books.run("07-20", options) == hidden_row("paid", 2) })
+}
+
+test "a note may have several lines, a quote or a date" with scenarios {
+  books = with_notes(["\"wedding,\nlate finish\"", `""""`, `"moved from 2026-06-08, by phone"`])
+  with_example(() => {
+    expect rows_of(books.run("06-22", "")) == ["Ann 9:00 - - 1:00 4:00 2026-06-29"]
   })
 }
 
