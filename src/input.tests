@@ -1,4 +1,5 @@
 import ./hours_bank/helpers { contract, week }
+import ./record
 
 test "a contract may be open-ended" {
   text = """
@@ -115,4 +116,55 @@ test "the lines of look-alikes count blank rows, and line breaks in cells" {
     ",bo,2026-06-15,,40",
   ]
   expect contracts_refusal(lines.join(each("\n", "\r\n"))) == look_alikes("Cy", 6, "cy", 9)
+}
+
+// Each file's header and a row, with WEEK for its date.
+table File  | header: Str                                | row: Str {
+  contracts | "worker,first_week,last_week,weekly_hours" | "Ann,WEEK,,40"
+  timesheet | "worker,week,worked,asked_by"              | "Ann,WEEK,41,worker"
+  paid      | "worker,through,overtime,back_pay,deduct,refund,paid_ahead" | "Ann,WEEK,1,0,0,0,0"
+}
+
+fn File.count_rows(self, text: Str) -> Size {
+  match self {
+    :contracts => parse_contracts(text).size
+    :timesheet => parse_timesheet(text).size
+    :paid => record.parse(text).size
+  }
+}
+
+table Note     | typed: Str                     | is_stray: Bool {
+  empty        | ""                             | false
+  dated        | `"since 2026-06-01, by phone"` | false
+  two_lines    | "\"two\nlines\""               | false
+  quoted_quote | `""""`                         | false
+  ditto        | `"`                            | true
+  opening      | `"gala`                        | true
+  closing      | `dinner"`                      | true
+}
+
+fn with_note(line: Str, column: u8, note: Str) -> Text {
+  var cells = line.split(',').map(cell => Text(cell))
+  cells.insert(Int(column) % (cells.size + 1), note)
+  cells.join(",")
+}
+
+type NotedRows = List<(u16, Note)> where it.size <= 4
+
+test "a file with a stray quote is refused, and any other has all its rows" (
+  column: u8,
+  heading: Note,
+  rows: NotedRows,
+) {
+  file = each(File.all)
+  lines = [with_note(file.header, column, heading.typed)] + rows.map(((number, note)) => {
+    with_note(file.row.replace("WEEK", "{week(number)}"), column, note.typed)
+  })
+
+  text = lines.join(each("\n", "\r\n"))
+  if heading.is_stray or rows.any(((_, note)) => note.is_stray) {
+    expect file.count_rows(text) fails _
+  } else {
+    expect file.count_rows(text) == rows.size
+  }
 }
