@@ -19,6 +19,7 @@ None.
 13. `--since` never changes a figure of mine that's printed.
 14. `--since` never leaves me out if I have a contract in that week or a later one.
 15. I'm never given a pay run from a record that begins before the timesheet does.
+16. A stray quote never hides a row of mine.
 
 ## Other rules
 - An employer's short week uses banked hours, and later extra hours make up what's left. Those count as taken off, so they aren't also paid as overtime.
@@ -38,6 +39,7 @@ None.
 - Invisible characters are left out before spaces are compared, so `Ann` looks like `Ann` followed by a space and U+200B.
 - Look-alike names are reported once every row of the contracts can be read, and before any other mistake. A name's line is the one on which its row begins.
 - One mistake stops the whole report: look-alike names, overlapping contracts, a week entered twice or with no contract, a difference with no asker, more than 168 hours in a week, or decimal hours.
+- In a cell that may hide a row, a date is any digits in the form 2026-06-15, even 2026-06-31, since the row may be mistyped. A lone CR counts as a line break, and the header's cells are checked too.
 - The record's columns go by name, as in the other files, and others may be added. Each header holds for the rows below it, so a run can be appended to a record whose columns are in another order.
 - A run can be appended to a record whose last line has no line break.
 - A run prints names as they are, even one that a spreadsheet would take for a formula, since it has to be read back.

@@ -38,6 +38,10 @@ prints
 
 Write a week as the date of its Monday, and hours as `40` or `38:30`. Count paid leave and sickness as worked. A week with no row counts as worked to contract.
 
+You may add columns of notes. But CSV reads all that's between two stray quotes, such as ditto marks, as one cell, which would hide a row. So in the contracts, the timesheet and the record of pay runs, the command refuses any cell that holds both a line break and a date in the form 2026-06-15, whatever its column and `--through`. It prints no report, exits with 1, and names the file and the line on which that row begins. Other notes may have several lines.
+
+**A limit:** a real note with a date has to stay on one line.
+
 The command exits with 1 for a mistake in a file, 2 for a bad option or a file that's unreadable or isn't UTF-8, 3 if its output was lost, and 141 if its reader went away, as `head` does.
 
 ### Payroll
@@ -202,6 +206,7 @@ The rules about many weeks are in src/hours_bank/laws.stet and account_laws.stet
 
 - Turning dates into weeks and back. The proofs know a week by its number.
 - Reading the options and the files, printing the tables, and the exit codes. Both of the command's tables are compared with a model that follows each minute, on drawn staffs of several workers with gaps, changes of hours and shuffled rows, with and without `--since`.
+- That a stray quote hides no row, on drawn notes in any column of the three files.
 - That a printed run reads back from its record, with odd names, other columns or no last line break.
 - The order of the workers, and which worker, week, line and reason a refusal names.
 

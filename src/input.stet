@@ -7,6 +7,7 @@ import ./hours_bank/hotel { StaffContract, WorkedWeek }
 import ./hours_bank/terms { Party }
 import ./hours_bank/week { Week, minutes_in_a_week }
 import ./names
+import ./stray_quotes
 
 pub type Name { pub readonly trimmed: Text }
   // A name is never blank: it isn't empty, and isn't just spaces of any kind.
@@ -37,6 +38,12 @@ TimesheetRow is csv.Csv
 
 const trimming = csv.RecordOptions { trim_cells: true }
 
+fn decode<Row: csv.Csv + Owned>(text: Str) -> List<Row> {
+  // `csv.decode` refuses whatever isn't CSV too, unless it finds an earlier mistake to name.
+  stray_quotes.check_file(text) catch csv.ParseError(_) {}
+  csv.decode<Row>(text, ',', trimming)
+}
+
 // A name, and the line of the contracts on which it first appears.
 pub data Spelling { name: Text, line: Size }
 pub data LookAlikes { first: Spelling, second: Spelling }
@@ -57,7 +64,7 @@ pub fn parse_contracts(text: Str) -> List<StaffContract> {
     }
   }
 
-  rows = csv.decode<ContractRow>(text, ',', trimming)
+  rows = decode<ContractRow>(text)
   workers = rows.map(row => row.worker.trimmed)
   if names.find_look_alikes(workers) is some((first, second)) {
     fail LookAlikes { first: locate(workers[first], text), second: locate(workers[second], text) }
@@ -87,7 +94,7 @@ fn locate(name: Str, text: Str) -> Spelling {
 }
 
 pub fn parse_timesheet(text: Str) -> List<WorkedWeek> {
-  csv.decode<TimesheetRow>(text, ',', trimming).map(row => {
+  decode<TimesheetRow>(text).map(row => {
     WorkedWeek {
       worker: row.worker.trimmed,
       week: row.week,

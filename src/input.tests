@@ -168,3 +168,26 @@ test "a file with a stray quote is refused, and any other has all its rows" (
     expect file.count_rows(text) == rows.size
   }
 }
+
+fn File.refusal(self, lines: [Text]) -> Text {
+  _ = @count_rows(lines.join("\n")) catch e { return "{e}" }
+  "accepted"
+}
+
+test "a cell that may hide a row is refused in any column, with its row's first line" {
+  file = each(File.all)
+  row = file.row.replace("WEEK", "2026-06-01")
+  noted = "\"two\nlines\",{row}"
+  suspect = each(
+    noted.replace("Ann", "\"Ann\n2026-06-01\""),
+    noted.replace("2026-06-01", "\"2026-06-01\n\""),
+    "{noted},\"one cell too many\n2026-06-01\"",
+  )
+
+  expect file.refusal(["note,{file.header}", noted, "", suspect, "\"never closed"])
+    == "a cell has both a line break and a date, so a stray quote may be hiding a row, on line 5"
+}
+
+test "a bad cell is named before a later quote that isn't closed" {
+  expect refusal_of(" ,2026-06-01,40,\n\"") == "worker: can't be blank, on line 2"
+}

@@ -6,6 +6,7 @@ import ./hours_bank/hotel { WorkedWeek }
 import ./hours_bank/payroll { PayRow }
 import ./hours_bank/week { Week }
 import ./input { Name }
+import ./stray_quotes
 
 const columns: List<Text> = [
   "worker", "through", "overtime", "back_pay", "deduct", "refund", "paid_ahead",
@@ -39,6 +40,7 @@ pub fn parse(text: Str) -> List<PayRow> {
   var first_width = 0
   while reader.next() {
     line = reader.line
+    stray_quotes.check_row(reader.row, line)
     cells = reader.row.map(cell => Text(cell.trim()))
     joined = before_appended_header(cells, header)
     own = joined else cells

@@ -55,12 +55,27 @@ test "a name that could be taken for something else reads back" {
   expect parse(format([]) + format(run) + format(run)) == run + run
 }
 
+// A run only has names that were read from the contracts.
+fn as_hired(name: Str) -> Text? {
+  cell = "\"{name.replace("\"", "\"\"")}\""
+  hired = input.parse_contracts(
+    "worker,first_week,last_week,weekly_hours\n{cell},2026-06-01,,40"
+  ) catch _ {
+    return none
+  }
+
+  hired[0].worker
+}
+
+expect as_hired(" Lee,\n\"Ann\"") == "Lee,\n\"Ann\""
+expect as_hired("2026-06-01\na") is none
+
 test "any runs read back as they were written" (runs: List<List<(Text, u16, [Minutes; 5])>>) {
   var text = format([]), record = List<PayRow>()
   for drawn in runs {
     run = drawn.filter_map(((name, number, amounts)) => {
       [overtime, back_pay, deduct, refund, paid_ahead] = amounts
-      worker = (try Name.read(name)).trimmed
+      worker = try as_hired(name)
       PayRow { worker, through: week(number), overtime, back_pay, deduct, refund, paid_ahead }
     })
 
