@@ -556,6 +556,39 @@ test "a damaged record gives a run that can be appended, or a refusal" (
   })
 }
 
+fn ann_alone(paid: Str) -> Books {
+  Books { contracts: "Ann,2026-06-01,,40\n", timesheet: "Ann,2026-06-01,54,employer\n", paid }
+}
+
+const noted_record = "{run_header.trim()},note\nAnn,2026-06-22,4:00,0:00,0:00,0:00,0:00,"
+
+test "a record may end in a quoted note, with no line break" with scenarios {
+  with_example(() => {
+    var books = ann_alone(noted_record + `"by hand, June"`)
+    books.pay("07-20", ["Ann,2026-07-20,10:00,0:00,0:00,0:00,0:00"])
+    books.pay("08-17", [])
+  })
+}
+
+test "a record may be a quoted header, with no line break" with scenarios {
+  with_example(() => {
+    var books = ann_alone(`"worker","through","overtime","back_pay","deduct","refund","paid_ahead"`)
+    books.pay("06-22", ["Ann,2026-06-22,4:00,0:00,0:00,0:00,0:00"])
+    books.pay("07-20", ["Ann,2026-07-20,10:00,0:00,0:00,0:00,0:00"])
+  })
+}
+
+test "other text after a closing quote is refused" with scenarios {
+  books = ann_alone(noted_record + `"by hand" June` + each("", run_header))
+  with_example(() => {
+    expect books.run("07-20", "--paid paid --payroll") == CommandResult {
+      exit_code: 1,
+      stderr: "hours-bank: paid: there's text after a cell's closing quote, on line 2 "
+        + "(a quote inside a quoted cell has to be doubled)\n",
+    }
+  })
+}
+
 fn hidden_row(file: Str, line: Int) -> CommandResult {
   CommandResult {
     exit_code: 1,
