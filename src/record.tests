@@ -1,3 +1,4 @@
+import random
 import ./hours_bank/helpers { week }
 import ./hours_bank/terms { Minutes }
 
@@ -84,6 +85,72 @@ test "any runs read back as they were written" (runs: List<List<(Text, u16, [Min
   }
 
   expect parse(text) == record
+}
+
+type Style = bare | padded | quoted
+
+fn Style.write(self, cell: Str) -> Text {
+  if self is :quoted or cell.bytes.any(byte => byte is ',' | '"' | '\n') {
+    "\"{cell.replace("\"", "\"\"")}\""
+  } else if self is :padded {
+    " {cell} "
+  } else {
+    cell
+  }
+}
+
+// All but the first two could be taken for a part of a run's header, or for where one is joined on.
+const odd_words: List<Text> = [
+  "Ann",
+  "Lee,\n\"Ann\"",
+  "worker",
+  "paid_ahead",
+  "paid_aheadworker",
+  header,
+  "\"{header}",
+  "a\n{header}",
+]
+
+type Word = Int where 0 <= it < odd_words.size
+type Extra = Int where 0 <= it <= 6
+
+// A row's worker and its notes. With no worker, the row is blank.
+type TypedRows = List<(Word?, Word?)> where it.size <= 2
+
+// A record as someone might type or save it, with columns of notes around the usual ones.
+data Typed { before: Extra, after: Extra, shuffle: u8?, style: Style, rows: TypedRows }
+
+fn row_of(worker: Word) -> PayRow { PayRow { ..anns_row(), worker: odd_words[worker] } }
+
+fn Typed.line(self, usual: [Text], note: Text) -> Text {
+  var cells = List.filled(@before, note) + usual + List.filled(@after, note)
+  if @shuffle is some(seed) {
+    var rng = random.new(seed)
+    rng.shuffle(edit cells)
+  }
+
+  cells.map(cell => @style.write(cell)).join(",")
+}
+
+fn Typed.lines(self) -> List<Text> {
+  [@line(columns, "note")] + @rows.map(((worker, note)) => {
+    name = worker else return @line(columns.map(_ => ""), "")
+    usual = [odd_words[name]] + anns_line.split_text(",")[1..].map(cell => Text(cell))
+    @line(usual, note.map(word => odd_words[word]) else "")
+  })
+}
+
+fn Typed.pay_rows(self) -> List<PayRow> { @rows.filter_map(((worker, _)) => row_of(try worker)) }
+
+type Run = List<Word> where it.size <= 2
+
+test "any record reads back with a run appended, however it ended" (typed: Typed, workers: Run) {
+  line_break = each("\n", "\r\n")
+  text = typed.lines().join(line_break) + each(line_break, "")
+  expect parse(text) == typed.pay_rows()
+
+  run = workers.map(worker => row_of(worker))
+  expect parse(text + format(run)) == typed.pay_rows() + run
 }
 
 fn refusal_of(text: Str) -> Text {
