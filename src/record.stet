@@ -12,6 +12,8 @@ const columns: List<Text> = [
   "worker", "through", "overtime", "back_pay", "deduct", "refund", "paid_ahead",
 ]
 
+const header_line = columns.join(",")
+
 pub fn format(run: [PayRow]) -> Text {
   var out = csv.Writer.for_programs(',', line_ending: :lf)
   out.write_row(columns)
@@ -28,7 +30,7 @@ pub type Unreadable = no_header(line: Size) | bad_cell(line: Size, column: Text,
 pub Unreadable is Shown {
   fn text(self) -> Text {
     match self {
-      :no_header(line) => "expected the header {columns.join(",")}, on line {line}"
+      :no_header(line) => "expected the header {header_line}, on line {line}"
       :bad_cell(line, column, misfit) => "{column}: {misfit}, on line {line}"
     }
   }
@@ -36,12 +38,10 @@ pub Unreadable is Shown {
 
 // Each header holds for the rows below it.
 pub fn parse(text: Str) -> List<PayRow> {
-  var reader = csv.reader(text, ','), header = List<Text>(), rows = List<PayRow>()
-  var first_width = 0
-  while reader.next() {
-    line = reader.line
-    stray_quotes.check_row(reader.row, line)
-    cells = reader.row.map(cell => Text(cell.trim()))
+  var header = List<Text>(), rows = List<PayRow>(), first_width = 0
+  for_each_row(text, (typed, line) => {
+    stray_quotes.check_row(typed, line)
+    cells = typed.map(cell => Text(cell.trim()))
     joined = before_appended_header(cells, header)
     own = joined else cells
     if header.is_empty() { first_width = own.size }
@@ -58,18 +58,50 @@ pub fn parse(text: Str) -> List<PayRow> {
     }
 
     if joined is not none { header = columns }
-  }
+  })
 
   if header.is_empty() { fail Unreadable.no_header(1) }
   rows
+}
+
+// Passes each row's cells, and the line on which it begins.
+fn for_each_row<E>(text: Str, handle: fn([Text], Size) fails E) {
+  var lines_above = 0
+  for part in split_where_appended_to_quote(text) {
+    var reader = csv.reader(part, ',')
+    loop {
+      has_row = reader.next() catch e { fail csv.ParseError { ..e, line: lines_above + e.line } }
+      if not has_row { break }
+      handle(reader.row, lines_above + reader.line)
+    }
+
+    lines_above += part.count("\n")
+  }
+}
+
+// If the record ended in a quoted cell with no line break, the next run's header comes straight
+// after the closing quote. That isn't CSV, but the text on each side of it is.
+fn split_where_appended_to_quote(text: Str) -> List<Str> {
+  var parts = List<Str>(), start = 0, is_in_quotes = false
+  for at, byte in text.bytes {
+    if byte != '"' { continue }
+    is_in_quotes = not is_in_quotes
+    if not is_in_quotes and text[at + 1..].starts_with(header_line) {
+      parts.push(text[start..at + 1])
+      start = at + 1
+    }
+  }
+
+  parts.push(text[start..])
+  parts
 }
 
 fn is_header(cells: [Text]) -> Bool {
   columns.all(column => cells.count(cell => cell == column) == 1)
 }
 
-// If the record didn't end in a line break, the next run's header goes on from its last cell. This
-// returns such a line's cells as they were before that.
+// If the record ended in an unquoted cell with no line break, the next run's header goes on from
+// that cell. This returns such a line's cells as they were before that.
 fn before_appended_header(cells: [Text], header: [Text]) -> List<Text>? {
   joint = try Size.of(cells.size - columns.size)
   if cells[joint + 1..] != columns[1..] { return none }

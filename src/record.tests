@@ -181,6 +181,8 @@ test "a row that can't be read is refused with its line" {
     ("Lee, {anns_line}", ragged),
     ("Ann,2026-06-01,4:0{header}", ragged),
     ("Ann,2026-06-01,4:00,{header}", ragged),
+    ("Ann,2026-06-01,\"4:00\"{header}", ragged),
+    ("\"\"{header}", ragged),
     (
       "A\"{anns_line}",
       "an unquoted cell contains a quote, on line 4 "
@@ -189,4 +191,19 @@ test "a row that can't be read is refused with its line" {
   )
 
   expect refusal_of("{header}\n{anns_line}\n{header}\n{line}\n") == message
+}
+
+test "a mistake's line counts a run that was appended to a quote as part of that line" {
+  (line, message) = each(
+    (" ,2026-06-01,0,0,0,0,0", "worker: can't be blank, on line 5"),
+    (
+      "Ann,2026-06-01,0,0,0,0,\"0\"worker",
+      "there's text after a cell's closing quote, on line 5 "
+        + "(a quote inside a quoted cell has to be doubled)",
+    ),
+  )
+
+  noted = "{header},note\n{anns_line},\"two\nlines\""
+  appended = "{header}\nAnn,2026-06-08,0,0,0,0,\"0\"{header}\n"
+  expect refusal_of("{noted}{appended}{line}\n") == message
 }
