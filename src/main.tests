@@ -589,6 +589,24 @@ test "other text after a closing quote is refused" with scenarios {
   })
 }
 
+fn Books.pay_without_last_break(edit self, through: Str, rows: [Str]) {
+  @pay(through, rows)
+  @paid.truncate(@paid.size - 1)
+}
+
+test "each run may be appended without its last line break" with scenarios {
+  with_example(() => {
+    var books = ann_alone(run_header.trim())
+    if each(false, true) { books.pay_without_last_break("05-11", []) }
+    books.pay_without_last_break("05-18", [])
+    books.pay_without_last_break("06-22", ["Ann,2026-06-22,4:00,0:00,0:00,0:00,0:00"])
+    books.pay_without_last_break("07-20", ["Ann,2026-07-20,10:00,0:00,0:00,0:00,0:00"])
+    books.pay_without_last_break("08-17", [])
+    books.pay_without_last_break("09-14", [])
+    books.pay("10-12", [])
+  })
+}
+
 fn hidden_row(file: Str, line: Int) -> CommandResult {
   CommandResult {
     exit_code: 1,
