@@ -142,15 +142,45 @@ fn Typed.lines(self) -> List<Text> {
 
 fn Typed.pay_rows(self) -> List<PayRow> { @rows.filter_map(((worker, _)) => row_of(try worker)) }
 
+// How the record ends when a run is appended to it.
+table Ending | text: Str {
+  nothing    | ""
+  lf         | "\n"
+  crlf       | "\r\n"
+}
+
 type Run = List<Word> where it.size <= 2
+type Appends = List<(Ending, Run)> where it.size <= 6
 
-test "any record reads back with a run appended, however it ended" (typed: Typed, workers: Run) {
-  line_break = each("\n", "\r\n")
-  text = typed.lines().join(line_break) + each(line_break, "")
-  expect parse(text) == typed.pay_rows()
+fn check_appends(typed: Typed, appends: [(Ending, Run)]) {
+  var text = typed.lines().join(each("\n", "\r\n")), record = typed.pay_rows()
+  for (ending, workers) in appends {
+    text += ending.text
+    expect parse(text) == record
 
-  run = workers.map(worker => row_of(worker))
-  expect parse(text + format(run)) == typed.pay_rows() + run
+    run = workers.map(worker => row_of(worker))
+    record += run
+    expect parse(text + format(run)) == record
+    text += format(run).trim_suffix("\n")
+  }
+}
+
+test "any record reads back after each run, however it ended" (typed: Typed, appends: Appends) {
+  check_appends(typed, appends)
+}
+
+// A line with headers joined to it can have as many cells as a wider record's rows.
+test "any number of runs may share a line, however wide the record is" {
+  typed = Typed {
+    before: each(0, 1, 6),
+    after: each(0, 1, 6),
+    shuffle: none,
+    style: each(Style.all),
+    rows: if each(false, true) { [(0, none)] } else { [] },
+  }
+
+  first: (Ending, Run) = (each(Ending.nothing, :lf), [])
+  check_appends(typed, [first, (:nothing, []), (:nothing, []), (:nothing, []), (:nothing, [0])])
 }
 
 fn refusal_of(text: Str) -> Text {
