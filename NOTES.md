@@ -15,7 +15,7 @@ None.
 9. The command never reports two workers whose names look alike.
 10. However my hours are corrected, after each pay run I've been paid exactly my overtime so far, plus what's paid ahead. No run pays more than is unpaid.
 11. After each pay run, what's been taken from my pay is exactly what my statement deducts.
-12. Any pay run can be appended to its record, and read back for the next.
+12. Any record that's accepted can have its run appended, and be read back for the next.
 13. `--since` never changes a figure of mine that's printed.
 14. `--since` never leaves me out if I have a contract in that week or a later one.
 15. I'm never given a pay run from a record that begins before the timesheet does.
@@ -41,7 +41,7 @@ None.
 - One mistake stops the whole report: look-alike names, overlapping contracts, a week entered twice or with no contract, a difference with no asker, more than 168 hours in a week, or decimal hours.
 - In a cell that may hide a row, a date is any digits in the form 2026-06-15, even 2026-06-31, since the row may be mistyped. A lone CR counts as a line break, and the header's cells are checked too.
 - The record's columns go by name, as in the other files, and others may be added. Each header holds for the rows below it, so a run can be appended to a record whose columns are in another order.
-- A run can be appended to a record whose last line has no line break.
+- A run can be appended to a record whose last line has no line break, whatever that line ends in and however often it happens.
 - A run prints names as they are, even one that a spreadsheet would take for a formula, since it has to be read back.
 - A record that begins before the timesheet is refused once its rows can be read, and before any other mistake in it.
 - A run with no rows leaves no date in the record, so it doesn't move the line between `back_pay` and `overtime`, and can be run again.

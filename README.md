@@ -207,7 +207,7 @@ The rules about many weeks are in src/hours_bank/laws.stet and account_laws.stet
 - Turning dates into weeks and back. The proofs know a week by its number.
 - Reading the options and the files, printing the tables, and the exit codes. Both of the command's tables are compared with a model that follows each minute, on drawn staffs of several workers with gaps, changes of hours and shuffled rows, with and without `--since`.
 - That a stray quote hides no row, on drawn notes in any column of the three files.
-- That a printed run reads back from its record, with odd names, other columns or no last line break.
+- That a printed run reads back from its record, with odd names, other columns, quoted cells, or no last line break before any number of runs.
 - The order of the workers, and which worker, week, line and reason a refusal names.
 
 That totals fit their number types is checked at run time.

@@ -42,7 +42,7 @@ pub fn parse(text: Str) -> List<PayRow> {
   for_each_row(text, (typed, line) => {
     stray_quotes.check_row(typed, line)
     cells = typed.map(cell => Text(cell.trim()))
-    joined = before_appended_header(cells, header)
+    joined = before_appended_headers(cells, header)
     own = joined else cells
     if header.is_empty() { first_width = own.size }
 
@@ -101,13 +101,31 @@ fn is_header(cells: [Text]) -> Bool {
 }
 
 // If the record ended in an unquoted cell with no line break, the next run's header goes on from
-// that cell. This returns such a line's cells as they were before that.
-fn before_appended_header(cells: [Text], header: [Text]) -> List<Text>? {
-  joint = try Size.of(cells.size - columns.size)
-  if cells[joint + 1..] != columns[1..] { return none }
-  last = try cells[joint].strip_suffix(columns[0])
-  own = cells[..joint] + [Text(last.trim())]
-  if own.size == header.size or is_header(own) { own } else { none }
+// that cell, and if that run has no rows, so may the next one's. This returns such a line's cells
+// as they were before any of that.
+fn before_appended_headers(cells: [Text], header: [Text]) -> List<Text>? {
+  // The shortest reading goes first, since several headers can be as wide as a row.
+  for joint in find_joints(cells).reversed() {
+    own = cells[..joint] + [Text(cells[joint].trim_suffix(columns[0]).trim())]
+    if own.size == header.size or is_header(own) { return own }
+  }
+
+  none
+}
+
+// A line may end in several runs' headers. Returns the cell in which each begins, the last first.
+fn find_joints(cells: [Text]) -> List<Size> {
+  var joints = List<Size>(), end = cells.size - 1, last: Str = cells[end]
+  commas = columns.size - 1
+  while Size.of(end - commas) is some(joint) {
+    if last != columns[commas] or cells[joint + 1..end] != columns[1..commas] { break }
+    before = cells[joint].strip_suffix(columns[0]) else break
+    joints.push(joint)
+    last = before.trim()
+    end = joint
+  }
+
+  joints
 }
 
 type Row { header: [Text], cells: [Text], line: Size }

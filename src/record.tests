@@ -211,6 +211,8 @@ test "a row that can't be read is refused with its line" {
     ("Lee, {anns_line}", ragged),
     ("Ann,2026-06-01,4:0{header}", ragged),
     ("Ann,2026-06-01,4:00,{header}", ragged),
+    ("Ann,2026-06-01,4:0{header}{header}", ragged),
+    ("Ann,2026-06-01,4:00,{header}{header}", ragged),
     ("Ann,2026-06-01,\"4:00\"{header}", ragged),
     ("\"\"{header}", ragged),
     (

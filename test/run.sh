@@ -57,6 +57,16 @@ cat due >> paid.csv
 run --through 2036-09-22 --paid paid.csv --payroll > due
 test "$(grep -c ',2036-09-22,5:00,0:00,0:00,0:00,0:00$' due)" = 1000
 
+# It's the same after 100,000 runs with no rows, all joined to a last cell that's quoted.
+python3 - <<'END'
+header = "worker,through,overtime,back_pay,deduct,refund,paid_ahead"
+with open("paid.csv") as paid, open("joined.csv", "w") as joined:
+    rest, last = paid.read().rstrip().rsplit(",", 1)
+    joined.write(f'{rest},"{last}"' + header * 100_000)
+END
+
+run --through 2036-09-22 --paid joined.csv --payroll | cmp - due
+
 # Under a ceiling of 90, each would still have 10 more hours in the bank. And each winter would have
 # used 4 more.
 "$PROGRAM" contracts.csv timesheet.csv --ceiling 90 --pay-after 26 --forgive-after 0 \
