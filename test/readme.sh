@@ -31,3 +31,27 @@ refused() {
 }
 
 refused 1 2026-09-28
+
+# The same goes for a bad option, a missing file, and a command that fails partway through its run.
+refused 2 2026-11-31
+
+mv timesheet.csv away.csv
+refused 2 2026-11-30
+mv away.csv timesheet.csv
+
+rm tmp/main
+printf '#!/bin/sh\necho %s\necho Ann,2026-11-30,1\nexit 3\n' "$header" > tmp/main
+chmod +x tmp/main
+refused 3 2026-11-30
+ln -sf "$PROGRAM" tmp/main
+
+# None of that gets in the way of README.md's second period.
+sed 's/30:30,worker/30:30,employer/' example/timesheet.csv > timesheet.csv
+echo Ann,2026-08-10,43,employer >> timesheet.csv
+pay 2026-11-30
+diff - run.csv <<END
+$header
+Ann,2026-11-30,13:00,3:00,0:00,0:00,0:00
+Bo,2026-11-30,0:00,0:00,0:00,2:00,0:00
+END
+cat first_record run.csv | cmp - paid.csv
