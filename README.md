@@ -52,10 +52,11 @@ The command exits with 1 for a mistake in a file, 2 for a bad option or a file t
     cp example/timesheet.csv timesheet.csv
     pay() {
       tmp/main example/contracts.csv timesheet.csv --through "$1" --paid paid.csv --payroll \
-        --ceiling 30 --pay-after 20 --forgive-after 8 > run.csv && cat run.csv >> paid.csv
+        --ceiling 30 --pay-after 20 --forgive-after 8 > run.tmp &&
+        cat run.tmp >> paid.csv && mv run.tmp run.csv
     }
 
-After `pay 2026-09-28`, run.csv has the first period:
+If the command fails, so does `pay`, and run.csv and the record stay as they were. After `pay 2026-09-28`, run.csv has the first period:
 
     worker,through,overtime,back_pay,deduct,refund,paid_ahead
     Ann,2026-09-28,4:30,0:00,0:00,0:00,0:00
@@ -208,6 +209,7 @@ The rules about many weeks are in src/hours_bank/laws.stet and account_laws.stet
 - Reading the options and the files, printing the tables, and the exit codes. Both of the command's tables are compared with a model that follows each minute, on drawn staffs of several workers with gaps, changes of hours and shuffled rows, with and without `--since`.
 - That a stray quote hides no row, on drawn notes in any column of the three files.
 - That a printed run reads back from its record, with odd names, other columns, quoted cells, or no last line break before any number of runs.
+- The `pay` recipe above, which a script runs as it's written here.
 - The order of the workers, and which worker, week, line and reason a refusal names.
 
 That totals fit their number types is checked at run time.
