@@ -1,7 +1,7 @@
 # Notes
 
 ## Open questions
-None.
+- Should more be refused for the sake of rule 16? The ticket's check looks for a date inside the cell, and two double slips get past it: a hidden row whose date is also in another form, such as 15/06/2026, and a stray quote in the header that's closed in the only row under it, before that row's date. Catching them would refuse some sound files, and the ticket has other notes read as before, so just its check is made.
 
 ## Rules that must always hold
 1. Every extra minute that I work is still banked, taken off or paid, and only one of these. README.md gives the limit for hours that were paid ahead.

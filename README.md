@@ -40,7 +40,7 @@ Write a week as the date of its Monday, and hours as `40` or `38:30`. Count paid
 
 You may add columns of notes. But CSV reads all that's between two stray quotes, such as ditto marks, as one cell, which would hide a row. So in the contracts, the timesheet and the record of pay runs, the command refuses any cell that holds both a line break and a date in the form 2026-06-15, whatever its column and `--through`. It prints no report, exits with 1, and names the file and the line on which that row begins. Other notes may have several lines.
 
-**A limit:** a real note with a date has to stay on one line.
+**A limit:** a real note with a date has to stay on one line. And a hidden row is only noticed by its date, so one that's dated 15/06/2026 isn't. NOTES.md has one rarer case.
 
 The command exits with 1 for a mistake in a file, 2 for a bad option or a file that's unreadable or isn't UTF-8, 3 if its output was lost, and 141 if its reader went away, as `head` does.
 
@@ -162,7 +162,7 @@ In the last two, names look alike if the command's own comparison says so. That 
 
 **A pay run**
 
-These hold for any record that's accepted, however the files have changed since it was written. They take the record's word for what was paid, and today's files for what was earned, so, apart from the first rule here, a row that's lost from either goes unnoticed.
+These hold for any record that's accepted, however the files have changed since it was written. They take the record's word for what was paid, and today's files for what was earned, so a row that's lost from either goes unnoticed, unless the record then begins before the timesheet.
 
 - The command never works out a run, or what's paid ahead, from a record that begins before the timesheet does. That check refuses no other record.
 - Once a run is appended, each worker has been paid exactly their overtime so far, plus what their latest row shows as paid ahead. No run pays more than is unpaid.
@@ -207,7 +207,7 @@ The rules about many weeks are in src/hours_bank/laws.stet and account_laws.stet
 
 - Turning dates into weeks and back. The proofs know a week by its number.
 - Reading the options and the files, printing the tables, and the exit codes. Both of the command's tables are compared with a model that follows each minute, on drawn staffs of several workers with gaps, changes of hours and shuffled rows, with and without `--since`.
-- That a stray quote hides no row, on drawn notes in any column of the three files.
+- That stray quotes in a column of notes hide no row, wherever that column is in any of the three files.
 - That a printed run reads back from its record, with odd names, other columns, quoted cells, or no last line break before any number of runs.
 - The `pay` recipe above, which a script runs as it's written here.
 - The order of the workers, and which worker, week, line and reason a refusal names.
