@@ -1,8 +1,5 @@
 # Notes
 
-## Open questions
-- Should more be refused for the sake of rule 16? The ticket's check looks for a date inside the cell, and two double slips get past it: a hidden row whose date is also in another form, such as 15/06/2026, and a stray quote in the header that's closed in the only row under it, before that row's date. Catching them would refuse some sound files, and the ticket has other notes read as before, so just its check is made.
-
 ## Rules that must always hold
 1. Every extra minute that I work is still banked, taken off or paid, and only one of these. README.md gives the limit for hours that were paid ahead.
 2. A shortfall that my employer caused never reduces my pay: no more is deducted than if none of my weeks had been cut.
@@ -19,7 +16,7 @@
 13. `--since` never changes a figure of mine that's printed.
 14. `--since` never leaves me out if I have a contract in that week or a later one.
 15. I'm never given a pay run from a record that begins before the timesheet does.
-16. A stray quote never hides a row of mine.
+16. A stray quote never hides a row of mine. README.md gives the limit to this.
 
 ## Other rules
 - An employer's short week uses banked hours, and later extra hours make up what's left. Those count as taken off, so they aren't also paid as overtime.

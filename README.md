@@ -40,7 +40,7 @@ Write a week as the date of its Monday, and hours as `40` or `38:30`. Count paid
 
 You may add columns of notes. But CSV reads all that's between two stray quotes, such as ditto marks, as one cell, which would hide a row. So in the contracts, the timesheet and the record of pay runs, the command refuses any cell that holds both a line break and a date in the form 2026-06-15, whatever its column and `--through`. It prints no report, exits with 1, and names the file and the line on which that row begins. Other notes may have several lines.
 
-**A limit:** a real note with a date has to stay on one line. And a hidden row is only noticed by its date, so one that's dated 15/06/2026 isn't. NOTES.md has one rarer case.
+**A limit:** a real note with a date has to stay on one line. And a hidden row is only noticed by its date, so one that's dated 15/06/2026 isn't. Nor is a stray quote in the header that's closed in the only row under it, before that row's date.
 
 The command exits with 1 for a mistake in a file, 2 for a bad option or a file that's unreadable or isn't UTF-8, 3 if its output was lost, and 141 if its reader went away, as `head` does.
 
