@@ -1,9 +1,9 @@
+import ./files { File, contracts_header, timesheet_header }
 import ./hours_bank/helpers { contract, week }
-import ./record
 
 test "a contract may be open-ended" {
   text = """
-    worker,first_week,last_week,weekly_hours
+    {contracts_header}
     Ann,2026-06-01,,40
     "Diaz, Bo", 2026-06-08, 2026-06-15, 19:30
     """
@@ -14,12 +14,8 @@ test "a contract may be open-ended" {
   ]
 }
 
-fn parse_row(row: Str) -> WorkedWeek { parse_timesheet("worker,week,worked,asked_by\n{row}")[0] }
-
-fn refusal_of(row: Str) -> Text {
-  _ = parse_row(row) catch e { return "{e}" }
-  "accepted"
-}
+fn timesheet_with(row: Str) -> Text { "{timesheet_header}\n{row}" }
+fn parse_row(row: Str) -> WorkedWeek { parse_timesheet(timesheet_with(row))[0] }
 
 expect parse_row("Ann,2026-06-01,168,worker")
   == WorkedWeek { worker: "Ann", week: week(0), worked: 10_080, asked_by: :worker }
@@ -29,18 +25,20 @@ expect parse_row("Ann,2026-06-01,0,").asked_by is none
 test "any kind of space around a name is dropped, and isn't a name by itself" {
   space = each(" ", "\t", "\n", "\u{a0}", "\u{202f}", "\u{3000}")
   expect parse_row("\"{space}Ann{space}Lee{space}\",2026-06-01,40,").worker == "Ann{space}Lee"
-  expect refusal_of("\"{space}\",2026-06-01,40,") == "worker: can't be blank, on line 2"
+  expect File.timesheet.refusal(timesheet_with("\"{space}\",2026-06-01,40,"))
+    == "worker: can't be blank, on line 2"
 }
 
 test "a bad cell is refused with its line and column" {
-  expect refusal_of(" ,2026-06-01,40,") == "worker: can't be blank, on line 2"
-  expect refusal_of("Ann,2026-06-02,40,")
-    == "week: must be the date of a Monday, such as 2026-06-01, on line 2"
-  expect refusal_of("Ann,2026-06-01,168:01,")
-    == "worked: can't be more than a week's 168 hours, on line 2"
-  expect refusal_of("Ann,2026-06-01,,") == "worked: must be hours, such as 40 or 38:30, on line 2"
-  expect refusal_of("Ann,2026-06-01,40,boss")
-    == "asked_by: must be one of the allowed values (employer, worker), on line 2"
+  (row, message) = each(
+    (" ,2026-06-01,40,", "worker: can't be blank"),
+    ("Ann,2026-06-02,40,", "week: must be the date of a Monday, such as 2026-06-01"),
+    ("Ann,2026-06-01,168:01,", "worked: can't be more than a week's 168 hours"),
+    ("Ann,2026-06-01,,", "worked: must be hours, such as 40 or 38:30"),
+    ("Ann,2026-06-01,40,boss", "asked_by: must be one of the allowed values (employer, worker)"),
+  )
+
+  expect File.timesheet.refusal(timesheet_with(row)) == "{message}, on line 2"
 }
 
 // The spellings in each list look alike, and none looks like one in another list.
@@ -65,11 +63,6 @@ const people: List<List<Text>> = [
   ["\u{200b}", "\u{200c} \u{200d}"],
 ]
 
-fn contracts_refusal(text: Str) -> Text? {
-  _ = parse_contracts(text) catch e { return "{e}" }
-  none
-}
-
 fn look_alikes(first: Str, first_line: Int, second: Str, second_line: Int) -> Text {
   "\"{first}\" on line {first_line} and \"{second}\" on line {second_line} look alike. "
     + "Spell them the same, or tell two people apart by an initial or a number"
@@ -77,11 +70,10 @@ fn look_alikes(first: Str, first_line: Int, second: Str, second_line: Int) -> Te
 
 // Each of the `hired` is a person's number and a spelling of their name.
 fn check_names(hired: [(Int, Text)]) {
-  text = "worker,first_week,last_week,weekly_hours\n"
-    + hired.map(((_, name)) => "{name},2026-06-01,,40\n").join("")
+  text = "{contracts_header}\n" + hired.map(((_, name)) => "{name},2026-06-01,,40\n").join("")
   for second, (person, name) in hired {
     first = hired[..second].find_where(row => row.0 == person and row.1 != name) else continue
-    expect contracts_refusal(text) == look_alikes(hired[first].1, first + 2, name, second + 2)
+    expect File.contracts.refusal(text) == look_alikes(hired[first].1, first + 2, name, second + 2)
     return
   }
 
@@ -115,79 +107,10 @@ test "the lines of look-alikes count blank rows, and line breaks in cells" {
     ",cy,2026-06-15,,40",
     ",bo,2026-06-15,,40",
   ]
-  expect contracts_refusal(lines.join(each("\n", "\r\n"))) == look_alikes("Cy", 6, "cy", 9)
-}
-
-// Each file's header and a row, with WEEK for its date.
-table File  | header: Str                                | row: Str {
-  contracts | "worker,first_week,last_week,weekly_hours" | "Ann,WEEK,,40"
-  timesheet | "worker,week,worked,asked_by"              | "Ann,WEEK,41,worker"
-  paid      | "worker,through,overtime,back_pay,deduct,refund,paid_ahead" | "Ann,WEEK,1,0,0,0,0"
-}
-
-fn File.count_rows(self, text: Str) -> Size {
-  match self {
-    :contracts => parse_contracts(text).size
-    :timesheet => parse_timesheet(text).size
-    :paid => record.parse(text).size
-  }
-}
-
-table Note     | typed: Str                     | is_stray: Bool {
-  empty        | ""                             | false
-  dated        | `"since 2026-06-01, by phone"` | false
-  two_lines    | "\"two\nlines\""               | false
-  quoted_quote | `""""`                         | false
-  ditto        | `"`                            | true
-  opening      | `"gala`                        | true
-  closing      | `dinner"`                      | true
-}
-
-fn with_note(line: Str, column: u8, note: Str) -> Text {
-  var cells = line.split(',').map(cell => Text(cell))
-  cells.insert(Int(column) % (cells.size + 1), note)
-  cells.join(",")
-}
-
-type NotedRows = List<(u16, Note)> where it.size <= 4
-
-test "a file with a stray quote is refused, and any other has all its rows" (
-  column: u8,
-  heading: Note,
-  rows: NotedRows,
-) {
-  file = each(File.all)
-  lines = [with_note(file.header, column, heading.typed)] + rows.map(((number, note)) => {
-    with_note(file.row.replace("WEEK", "{week(number)}"), column, note.typed)
-  })
-
-  text = lines.join(each("\n", "\r\n"))
-  if heading.is_stray or rows.any(((_, note)) => note.is_stray) {
-    expect file.count_rows(text) fails _
-  } else {
-    expect file.count_rows(text) == rows.size
-  }
-}
-
-fn File.refusal(self, lines: [Text]) -> Text {
-  _ = @count_rows(lines.join("\n")) catch e { return "{e}" }
-  "accepted"
-}
-
-test "a cell that may hide a row is refused in any column, with its row's first line" {
-  file = each(File.all)
-  row = file.row.replace("WEEK", "2026-06-01")
-  noted = "\"two\nlines\",{row}"
-  suspect = each(
-    noted.replace("Ann", "\"Ann\n2026-06-01\""),
-    noted.replace("2026-06-01", "\"2026-06-01\n\""),
-    "{noted},\"one cell too many\n2026-06-01\"",
-  )
-
-  expect file.refusal(["note,{file.header}", noted, "", suspect, "\"never closed"])
-    == "a cell has both a line break and a date, so a stray quote may be hiding a row, on line 5"
+  expect File.contracts.refusal(lines.join(each("\n", "\r\n"))) == look_alikes("Cy", 6, "cy", 9)
 }
 
 test "a bad cell is named before a later quote that isn't closed" {
-  expect refusal_of(" ,2026-06-01,40,\n\"") == "worker: can't be blank, on line 2"
+  expect File.timesheet.refusal(timesheet_with(" ,2026-06-01,40,\n\""))
+    == "worker: can't be blank, on line 2"
 }

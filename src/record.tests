@@ -1,8 +1,9 @@
 import random
+import ./files { File, contracts_header, record_header }
 import ./hours_bank/helpers { week }
 import ./hours_bank/terms { Minutes }
 
-const header = "worker,through,overtime,back_pay,deduct,refund,paid_ahead"
+const header = record_header
 const anns_line = "Ann,2026-06-01,1:00,0:02,0:03,0:04,0:05"
 
 fn anns_row() -> PayRow {
@@ -59,12 +60,7 @@ test "a name that could be taken for something else reads back" {
 // A run only has names that were read from the contracts.
 fn as_hired(name: Str) -> Text? {
   cell = "\"{name.replace("\"", "\"\"")}\""
-  hired = input.parse_contracts(
-    "worker,first_week,last_week,weekly_hours\n{cell},2026-06-01,,40"
-  ) catch _ {
-    return none
-  }
-
+  hired = input.parse_contracts("{contracts_header}\n{cell},2026-06-01,,40") catch _ { return none }
   hired[0].worker
 }
 
@@ -183,14 +179,9 @@ test "any number of runs may share a line, however wide the record is" {
   check_appends(typed, [first, (:nothing, []), (:nothing, []), (:nothing, []), (:nothing, [0])])
 }
 
-fn refusal_of(text: Str) -> Text {
-  _ = parse(text) catch e { return "{e}" }
-  "accepted"
-}
-
 test "a record has to begin with a header" {
   text = each("", "\n", anns_line, "{anns_line}\n{header}", "worker,through", "{header},refund")
-  expect refusal_of(text) == "expected the header {header}, on line 1"
+  expect File.record.refusal(text) == "expected the header {header}, on line 1"
 }
 
 test "a row that can't be read is refused with its line" {
@@ -222,7 +213,7 @@ test "a row that can't be read is refused with its line" {
     ),
   )
 
-  expect refusal_of("{header}\n{anns_line}\n{header}\n{line}\n") == message
+  expect File.record.refusal("{header}\n{anns_line}\n{header}\n{line}\n") == message
 }
 
 test "a mistake's line counts a run that was appended to a quote as part of that line" {
@@ -237,5 +228,5 @@ test "a mistake's line counts a run that was appended to a quote as part of that
 
   noted = "{header},note\n{anns_line},\"two\nlines\""
   appended = "{header}\nAnn,2026-06-08,0,0,0,0,\"0\"{header}\n"
-  expect refusal_of("{noted}{appended}{line}\n") == message
+  expect File.record.refusal("{noted}{appended}{line}\n") == message
 }
