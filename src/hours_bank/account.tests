@@ -94,7 +94,7 @@ type Hours = Int where 0 <= it <= 168
 type Row = (Text, Hours, Party)
 
 // The account after these rows, on a 40-hour contract that ends with the last of them if it `ends`.
-fn career(rows: [Row], pay_after_weeks: Size, ends: Bool = true) -> Account {
+fn career(rows: [Row], pay_after_weeks: Size = 4, ends: Bool = true) -> Account {
   last_week = if ends { rows.last().map(row => monday(row.0)) } else { none }
   var account = Account.new(
     Employment.new([Contract { first_week: week(0), last_week, weekly_minutes: 40 * 60 }]),
@@ -105,97 +105,89 @@ fn career(rows: [Row], pay_after_weeks: Size, ends: Bool = true) -> Account {
   account
 }
 
-// These rows give just the month and the day, in 2026.
-fn season(rows: [Row], ends: Bool = true) -> Account {
-  career(rows.map(row => ("2026-{row.0}", row.1, row.2)), pay_after_weeks: 4, ends)
-}
-
-fn Account.outcome_on(self, day: Str) -> Outcome? {
-  @entries.first_where(entry => entry.week == monday("2026-{day}"))?.outcome
+fn Account.entry_on(self, date: Str) -> Entry {
+  @entries.first_where(entry => entry.week == monday(date)) else panic("that week has an entry")
 }
 
 // The first short week leaves room for the hours of June 22, and the second one uses them.
 fn summer(june_22: Hours = 50, july_6: Hours = 30) -> List<Row> {
   [
-    ("06-01", 50, :employer),
-    ("06-08", 30, :employer),
-    ("06-22", june_22, :employer),
-    ("07-06", july_6, :employer),
+    ("2026-06-01", 50, :employer),
+    ("2026-06-08", 30, :employer),
+    ("2026-06-22", june_22, :employer),
+    ("2026-07-06", july_6, :employer),
   ]
 }
 
 test "extra hours that a short week used still cover time off" {
-  account = season(summer() + [("07-13", 30, :worker)])
-  expect account.outcome_on("07-13") == Outcome { forgiven: 10 * 60 }
+  account = career(summer() + [("2026-07-13", 30, :worker)])
+  expect account.entry_on("2026-07-13").outcome == Outcome { forgiven: 10 * 60 }
 }
 
 test "without that short week, they're simply taken off" {
-  account = season(summer(july_6: 40) + [("07-13", 30, :worker)])
-  expect account.outcome_on("07-13") == Outcome { taken_off: 10 * 60 }
+  account = career(summer(july_6: 40) + [("2026-07-13", 30, :worker)])
+  expect account.entry_on("2026-07-13").outcome == Outcome { taken_off: 10 * 60 }
 }
 
 test "time off that's spared is the employer's shortfall, dated from the time off" {
-  var account = season(summer() + [("07-13", 30, :worker)], ends: false)
+  var account = career(summer() + [("2026-07-13", 30, :worker)], ends: false)
   expect account.balance() == Balance { employer_shortfall: 10 * 60 }
   expect account.may_ask() == 20 * 60
   account.settle_through(monday("2026-09-07"))
-  expect account.outcome_on("09-07") == Outcome { forgiven: 10 * 60 }
+  expect account.entry_on("2026-09-07").outcome == Outcome { forgiven: 10 * 60 }
 }
 
 test "hours that went over the ceiling cover no time off" {
-  account = season(summer(june_22: 56) + [("07-13", 26, :worker)])
-  expect account.outcome_on("06-22") == Outcome { over_ceiling: 6 * 60 }
-  expect account.outcome_on("07-13") == Outcome { forgiven: 10 * 60, deducted: 4 * 60 }
+  account = career(summer(june_22: 56) + [("2026-07-13", 26, :worker)])
+  expect account.entry_on("2026-06-22").outcome == Outcome { over_ceiling: 6 * 60 }
+  expect account.entry_on("2026-07-13").outcome == Outcome { forgiven: 10 * 60, deducted: 4 * 60 }
 }
 
 test "used hours cover time off until they would have been paid out" {
-  in_time = season(summer() + [("07-20", 30, :worker)])
-  expect in_time.outcome_on("07-20") == Outcome { forgiven: 10 * 60 }
-  too_late = season(summer() + [("07-27", 30, :worker)])
-  expect too_late.outcome_on("07-27") == Outcome { deducted: 10 * 60 }
+  in_time = career(summer() + [("2026-07-20", 30, :worker)])
+  expect in_time.entry_on("2026-07-20").outcome == Outcome { forgiven: 10 * 60 }
+  too_late = career(summer() + [("2026-07-27", 30, :worker)])
+  expect too_late.entry_on("2026-07-27").outcome == Outcome { deducted: 10 * 60 }
 }
 
 test "each used minute covers time off once" {
-  account = season(summer() + [("07-13", 34, :worker), ("07-20", 34, :worker)])
-  expect account.outcome_on("07-20") == Outcome { forgiven: 10 * 60, deducted: 2 * 60 }
+  account = career(summer() + [("2026-07-13", 34, :worker), ("2026-07-20", 34, :worker)])
+  expect account.entry_on("2026-07-20").outcome == Outcome { forgiven: 10 * 60, deducted: 2 * 60 }
 }
 
 test "extra hours that made up an earlier short week cover time off too" {
-  account = season([
-    ("06-01", 50, :employer),
-    ("06-08", 20, :employer),
-    ("06-22", 50, :employer),
-    ("07-13", 30, :worker),
+  account = career([
+    ("2026-06-01", 50, :employer),
+    ("2026-06-08", 20, :employer),
+    ("2026-06-22", 50, :employer),
+    ("2026-07-13", 30, :worker),
   ])
-  expect account.outcome_on("06-22") == Outcome { taken_off: 10 * 60 }
-  expect account.outcome_on("07-13") == Outcome { forgiven: 10 * 60 }
+  expect account.entry_on("2026-06-22").outcome == Outcome { taken_off: 10 * 60 }
+  expect account.entry_on("2026-07-13").outcome == Outcome { forgiven: 10 * 60 }
 }
 
 test "time off is spared if it would have been covered with no week cut" {
-  account = season(summer(july_6: 50) + [("07-27", 30, :worker)])
-  expect account.outcome_on("07-06") == Outcome { over_ceiling: 10 * 60 }
-  expect account.outcome_on("07-20") == Outcome { paid_out: 10 * 60 }
-  expect account.outcome_on("07-27") == Outcome { forgiven: 10 * 60 }
+  account = career(summer(july_6: 50) + [("2026-07-27", 30, :worker)])
+  expect account.entry_on("2026-07-06").outcome == Outcome { over_ceiling: 10 * 60 }
+  expect account.entry_on("2026-07-20").outcome == Outcome { paid_out: 10 * 60 }
+  expect account.entry_on("2026-07-27").outcome == Outcome { forgiven: 10 * 60 }
 }
 
 // README.md gives this limit.
 test "a short week can still change what goes over the ceiling, and so a deduction" {
   is_cut = each(true, false)
-  account = season([
-    ("06-01", 50, :employer),
-    ("06-08", if is_cut { 30 } else { 40 }, :employer),
-    ("06-22", 50, :employer),
-    ("07-06", 50, :employer),
-    ("07-13", 30, :employer),
-    ("07-20", 50, :employer),
-    ("07-27", 20, :worker),
+  account = career([
+    ("2026-06-01", 50, :employer),
+    ("2026-06-08", if is_cut { 30 } else { 40 }, :employer),
+    ("2026-06-22", 50, :employer),
+    ("2026-07-06", 50, :employer),
+    ("2026-07-13", 30, :employer),
+    ("2026-07-20", 50, :employer),
+    ("2026-07-27", 20, :worker),
   ])
-  expect account.outcome_on(if is_cut { "07-06" } else { "06-22" })?.over_ceiling == 10 * 60
-  expect account.outcome_on("07-27")?.deducted == if is_cut { 10 * 60 } else { 0 }
-}
-
-fn Account.entry_on(self, date: Str) -> Entry {
-  @entries.first_where(entry => entry.week == monday(date)) else panic("that week has an entry")
+  overflowed = if is_cut { "2026-07-06" } else { "2026-06-22" }
+  expect account.entry_on(overflowed).outcome.over_ceiling == 10 * 60
+  expect account.entry_on("2026-07-27").outcome.deducted == if is_cut { 10 * 60 } else { 0 }
 }
 
 // Only the uncut count covers Ann's time off in January.
@@ -253,6 +245,5 @@ test "time off that was spared doesn't use up the next summer's extra hours" {
     ("2027-06-21", 30, :employer),
     ("2027-06-28", 20, :worker),
   ]
-  expect career(rows, pay_after_weeks: 4).entry_on("2027-06-28").outcome
-    == Outcome { forgiven: 20 * 60 }
+  expect career(rows).entry_on("2027-06-28").outcome == Outcome { forgiven: 20 * 60 }
 }
