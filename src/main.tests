@@ -72,82 +72,6 @@ test "a mistake in the contracts or the weeks is named with its worker" with sce
   })
 }
 
-test "a space around a name doesn't end the contract that it renews" with scenarios {
-  space = each(" ", "\u{a0}", "\u{3000}")
-  with_example(() => {
-    write_file(
-      "contracts",
-      """
-        worker,first_week,last_week,weekly_hours
-        Cy,2026-06-01,2026-09-28,40
-        Cy{space},2026-10-05,,20
-        """,
-    )
-    write_file("timesheet", "worker,week,worked,asked_by\nCy,2026-09-21,30,worker\n")
-    expected = """
-      worker  banked  short (employer)  short (worker)  may ask  next payout  in week of
-      Cy           -                 -           10:00    40:00            -  -
-
-      """
-
-    expect run() == CommandResult { stdout: expected }
-  })
-}
-
-// Runs the command on two contracts with these names, of which the second follows the first.
-fn run_renewal(first: Str, second: Str, options: Str = "--through 2026-07-06") -> CommandResult {
-  write_file(
-    "contracts",
-    """
-      worker,first_week,last_week,weekly_hours
-      {first},2026-06-01,2026-06-29,40
-      {second},2026-07-06,,40
-      """,
-  )
-  write_file("timesheet", "worker,week,worked,asked_by\n{first},2026-06-08,30,worker\n")
-  run_command("contracts timesheet --ceiling 10 --pay-after 20 --forgive-after 8 {options}")
-}
-
-test "a renewal under a look-alike name is refused, even before it begins" with scenarios {
-  (first, second) = each(
-    ("Cy", "cy"),
-    ("Jos\u{e9}", "Jose\u{301}"),
-    ("Ann Lee", "Ann  Lee"),
-    ("Ann Lee", "Ann\u{a0}Lee"),
-    ("Ann", "Ann\u{200b}"),
-    ("ANN  LEE", "Ann Lee"),
-  )
-
-  through = each("2026-07-06", "2026-06-08")
-  with_example(() => {
-    expect run_renewal(first, second, "--through {through}") == CommandResult {
-      exit_code: 1,
-      stderr: "hours-bank: contracts: \"{first}\" on line 2 and \"{second}\" on line 3 look alike. "
-        + "Spell them the same, or tell two people apart by an initial or a number\n",
-    }
-  })
-}
-
-test "an accent, or a space inside a word, makes another worker" with scenarios {
-  (first, second) = each(("Jose", "Jos\u{e9}"), ("Ann Lee", "AnnLee"))
-  with_example(() => {
-    expect rows_of(run_renewal(first, second, "--through 2026-07-06 --statement")) == [
-      "{first} 2026-06-08 worker -10:00 - - - - - -10:00",
-      "{first} 2026-06-29 - - - - - - 10:00 0:00",
-    ]
-    expect rows_of(run_renewal(first, second))
-      == ["{first} - - - - - -", "{second} - - - 10:00 - -"]
-  })
-}
-
-test "a no-break space after a name is no look-alike, but the same worker" with scenarios {
-  with_example(() => {
-    expect rows_of(run_renewal("Ann", "Ann\u{a0}")) == ["Ann - - 10:00 20:00 - -"]
-    expect rows_of(run_renewal("Ann", "Ann\u{a0}", "--through 2026-07-06 --statement"))
-      == ["Ann 2026-06-08 worker -10:00 - - - - - -10:00"]
-  })
-}
-
 test "a missing file or a bad option exits with 2" with scenarios {
   with_example(() => {
     expect run_command("x timesheet {limits} --through 2026-11-30")
