@@ -219,25 +219,6 @@ fn Books.run(self, through: Str, options: Str) -> CommandResult {
   )
 }
 
-test "the balances show what was paid ahead by their week" with scenarios {
-  books = Books {
-    contracts: "Di,2026-06-01,2026-06-22,40\nDi,2026-06-29,,40\n",
-    timesheet: "Di,2026-06-15,48,employer\n",
-    paid: "{run_header}{run_header}Di,2026-06-22,8:00,0:00,0:00,0:00,0:00\n",
-  }
-
-  expected = """
-    worker  banked  short (employer)  short (worker)  may ask  next payout  in week of  paid ahead
-    Di        8:00                 -               -     2:00         8:00  2026-07-13        8:00
-
-    """
-
-  with_example(() => {
-    expect books.run("06-29", "--paid paid") == CommandResult { stdout: expected }
-    expect rows_of(books.run("06-15", "--paid paid")) == ["Di 8:00 - - 2:00 8:00 2026-07-13 -"]
-  })
-}
-
 test "a mistake in the record is named, whatever its date" with scenarios {
   sound = "{run_header}{run_header}{first_run}"
   (paid, message) = each(
@@ -279,78 +260,6 @@ fn Books.pay(edit self, through: Str, rows: [Str], options: Str = "") {
   @paid += answer.stdout
 }
 
-test "each run pays what has fallen due since the last" with scenarios {
-  with_example(() => {
-    var books = ann_bo_and_cy()
-    books.pay("06-22", first_run.lines())
-    books.pay("07-20", ["Ann,2026-07-20,10:00,0:00,0:00,0:00,0:00"])
-    books.pay("08-17", [])
-  })
-}
-
-test "a late row brings back pay, and a corrected one a refund" with scenarios {
-  with_example(() => {
-    var books = ann_bo_and_cy()
-    books.pay("06-22", first_run.lines())
-    books.timesheet = books.timesheet.replace("worker", "employer") + "Ann,2026-06-15,43,employer\n"
-    books.pay("07-20", [
-      "Ann,2026-07-20,10:00,3:00,0:00,0:00,0:00", "Bo,2026-07-20,0:00,0:00,0:00,2:30,0:00",
-    ])
-  })
-}
-
-test "hours paid ahead are reported once, and later overtime uses them up" with scenarios {
-  with_example(() => {
-    var books = ann_bo_and_cy()
-    books.pay("06-22", first_run.lines())
-    books.pay("07-20", ["Ann,2026-07-20,10:00,0:00,0:00,0:00,0:00"])
-    books.timesheet += "Ann,2026-06-15,34,employer\n"
-    books.pay("08-17", ["Ann,2026-08-17,0:00,0:00,0:00,0:00,6:00"])
-    books.pay("09-14", [])
-    books.timesheet += "Ann,2026-09-21,58,employer\n"
-    books.pay("10-12", ["Ann,2026-10-12,2:00,0:00,0:00,0:00,0:00"])
-  })
-}
-
-test "a late renewal doesn't pay the bank a second time" with scenarios {
-  with_example(() => {
-    var books = Books {
-      contracts: "Di,2026-06-01,2026-06-22,40\n",
-      timesheet: "Di,2026-06-15,48,employer\n",
-    }
-
-    books.pay("06-22", ["Di,2026-06-22,8:00,0:00,0:00,0:00,0:00"])
-    books.contracts += "Di,2026-06-29,,40\n"
-    books.pay("07-20", [])
-  })
-}
-
-test "hours paid ahead carry over a gap, and never offset a deduction" with scenarios {
-  with_example(() => {
-    var books = Books {
-      contracts: "Ed,2026-06-01,2026-06-22,40\n",
-      timesheet: "Ed,2026-06-01,48,employer\n",
-    }
-
-    books.pay("06-22", ["Ed,2026-06-22,8:00,0:00,0:00,0:00,0:00"])
-    books.contracts += "Ed,2026-08-03,,40\n"
-    books.timesheet += "Ed,2026-06-08,29,worker\nEd,2026-08-03,55,employer\n"
-    books.pay("07-20", ["Ed,2026-07-20,0:00,0:00,3:00,0:00,8:00"])
-    books.pay("08-17", ["Ed,2026-08-17,0:00,0:00,0:00,0:00,3:00"])
-    books.pay("09-14", ["Ed,2026-09-14,7:00,0:00,0:00,0:00,0:00"])
-  })
-}
-
-test "a lower ceiling brings back pay, under a name with a comma" with scenarios {
-  with_example(() => {
-    var books = ann_bo_and_cy("\"Lee, Ann\"")
-    books.pay("06-22", first_run.replace("Ann", "\"Lee, Ann\"").lines())
-    books.ceiling = 6
-    books.pay("07-20", ["\"Lee, Ann\",2026-07-20,6:00,4:00,0:00,0:00,0:00"])
-    books.pay("08-17", [])
-  })
-}
-
 test "the README's two periods" with scenarios {
   with_example(() => {
     write_file("paid", run_header)
@@ -365,99 +274,6 @@ test "the README's two periods" with scenarios {
     expect run("--through 2026-11-30 --paid paid --payroll").stdout
       == run_header
         + "Ann,2026-11-30,13:00,3:00,0:00,0:00,0:00\nBo,2026-11-30,0:00,0:00,0:00,2:00,0:00\n"
-  })
-}
-
-test "a period can't be run again" with scenarios {
-  through = each("06-22", "06-15")
-  with_example(() => {
-    var books = ann_bo_and_cy()
-    books.pay("06-22", first_run.lines())
-    expect books.run(through, "--paid paid --payroll") == CommandResult {
-      exit_code: 1,
-      stderr: "hours-bank: paid: Ann: there's a row through 2026-06-22, "
-        + "so the next run has to be through a later week\n",
-    }
-  })
-}
-
-// The record has Ann's overtime and Bo's deduction, from rows that this timesheet may have lost.
-fn paid_in_july(rows: Str) -> Books {
-  Books {
-    contracts: "Ann,2026-06-01,,40\nBo,2026-06-01,2026-06-22,40\n",
-    timesheet: rows,
-    paid: run_header
-      + "Ann,2026-07-20,14:00,0:00,0:00,0:00,0:00\nBo,2026-07-20,0:00,0:00,2:30,0:00,0:00\n",
-  }
-}
-
-fn lost_rows(earliest: Str) -> CommandResult {
-  CommandResult {
-    exit_code: 1,
-    stderr: "hours-bank: paid: the record begins on {earliest}, and the timesheet has no row "
-      + "that early. Old rows must stay in the timesheet\n",
-  }
-}
-
-test "a fresh timesheet is refused with the old record" with scenarios {
-  rows = each("Ann,2027-06-07,54,employer\n", "")
-  options = each("", "--payroll", "--since 2027-06-07", "--payroll --since 2027-06-07")
-  books = Books { ..paid_in_july(rows), year: 2027 }
-  with_example(() => {
-    expect books.run("07-19", "--paid paid {options}") == lost_rows("2026-07-20")
-  })
-}
-
-test "a fresh timesheet is accepted without the record, or with its old rows back" with scenarios {
-  with_example(() => {
-    var books = Books { ..paid_in_july("Ann,2027-06-07,54,employer\n"), year: 2027 }
-    expect rows_of(books.run("07-19", "")) == ["Ann - - - 10:00 - -", "Bo - - - - - -"]
-    books.timesheet += ann_bo_and_cy().timesheet
-    books.pay("07-19", ["Ann,2027-07-19,14:00,0:00,0:00,0:00,0:00"])
-  })
-}
-
-test "the record may begin in the timesheet's earliest week, but no sooner" with scenarios {
-  with_example(() => {
-    var books = paid_in_july("Ann,2026-07-20,40,employer\n")
-    books.pay("08-17", [
-      "Ann,2026-08-17,0:00,0:00,0:00,0:00,14:00", "Bo,2026-08-17,0:00,0:00,0:00,2:30,0:00",
-    ])
-
-    expect paid_in_july("Ann,2026-07-27,40,employer\n").run("08-17", "--paid paid --payroll")
-      == lost_rows("2026-07-20")
-
-    var empty = Books { ..paid_in_july(""), paid: run_header }
-    empty.pay("08-17", [])
-  })
-}
-
-type FewWeeks = Set<WeekNumber> where it.size <= 3
-type WeekNumber = Int where 0 <= it <= 5
-
-test "a record is refused just if it begins before the timesheet, and else can take its run" (
-  worked: FewWeeks,
-  paid: FewWeeks,
-  through: WeekNumber,
-) with scenarios {
-  var books = Books {
-    contracts: "Ann,2026-06-01,,40\nBo,2026-06-01,,40\n",
-    timesheet: worked.map(number => "Bo,{week(number)},{40 + number * 4},employer\n").join(""),
-    paid: run_header + paid.map(number => "Ann,{week(number)},1:00,0,0,0,0\n").join(""),
-  }
-
-  date = "{week(through)}".trim_prefix("2026-")
-  with_example(() => {
-    balances = books.run(date, "--paid paid")
-    due = books.run(date, "--paid paid --payroll")
-    if paid.keys().min() is some(first) and worked.all(number => number > first) {
-      expect balances == lost_rows("{week(first)}") and due == balances
-    } else {
-      expect balances.exit_code == 0
-      expect due.exit_code == if paid.all(number => number < through) { 0 } else { 1 }
-      books.paid += due.stdout
-      expect books.run("07-20", "--paid paid --payroll").exit_code == 0
-    }
   })
 }
 

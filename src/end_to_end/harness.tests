@@ -46,6 +46,13 @@ pub fn Books.run(self, through: Str, options: Str = "") -> CommandResult {
   answer
 }
 
+// Expects the pay run to have just these rows, and appends it to the record.
+pub fn Books.pay(edit self, through: Str, rows: [Text], options: Str = "") {
+  answer = @run(through, "--paid record --payroll {options}")
+  expect answer == CommandResult { stdout: csv_text(record_header, rows) }
+  @record += answer.stdout
+}
+
 // The rows under the heading, with one space between their cells.
 pub fn rows_of(answer: CommandResult) -> List<Text> {
   expect answer.exit_code == 0 and answer.stderr == ""
