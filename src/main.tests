@@ -219,23 +219,6 @@ fn Books.run(self, through: Str, options: Str) -> CommandResult {
   )
 }
 
-test "a mistake in the record is named, whatever its date" with scenarios {
-  sound = "{run_header}{run_header}{first_run}"
-  (paid, message) = each(
-    ("{sound}{run_header}{first_run}", "Ann: there are two rows through 2026-06-22"),
-    (sound.replace("Ann", "ann"), "ann: no contract has exactly that name"),
-    ("{sound}Bo,2026-06-29,0:00,0:00,0:00,2:31,0:00\n", "Bo: more is refunded than was deducted"),
-    (sound.replace("4:00", "-4:00"), "overtime: must be hours, such as 40 or 38:30, on line 3"),
-    ("", "expected the header {run_header.trim()}, on line 1"),
-  )
-
-  (through, options) = (each("07-20", "06-15"), each("--paid paid", "--paid paid --payroll"))
-  with_example(() => {
-    expect Books { ..ann_bo_and_cy(), paid }.run(through, options)
-      == CommandResult { exit_code: 1, stderr: "hours-bank: paid: {message}\n" }
-  })
-}
-
 test "options that don't go together, or a missing record, exit with 2" with scenarios {
   clash = "--statement can't be used with --paid or --payroll (see --help)"
   (options, message) = each(
@@ -274,145 +257,6 @@ test "the README's two periods" with scenarios {
     expect run("--through 2026-11-30 --paid paid --payroll").stdout
       == run_header
         + "Ann,2026-11-30,13:00,3:00,0:00,0:00,0:00\nBo,2026-11-30,0:00,0:00,0:00,2:00,0:00\n"
-  })
-}
-
-test "a damaged record gives a run that can be appended, or a refusal" (
-  position: u8,
-  new_byte: Ascii?,
-) with scenarios {
-  var damaged = concat([run_header, run_header, first_run])
-  at = Int(position) % damaged.size
-  if new_byte is some(byte) { damaged[at] = byte } else { damaged.truncate(at) }
-  with_example(() => {
-    var books = Books { ..ann_bo_and_cy(), paid: damaged.utf8_lossy() }
-    answer = books.run("07-20", "--paid paid --payroll")
-    if answer.stdout.is_empty() {
-      expect answer.exit_code == 1 and answer.stderr.starts_with("hours-bank: paid: ")
-    } else {
-      books.paid += answer.stdout
-      books.pay("08-17", [])
-    }
-  })
-}
-
-fn ann_alone(paid: Str) -> Books {
-  Books { contracts: "Ann,2026-06-01,,40\n", timesheet: "Ann,2026-06-01,54,employer\n", paid }
-}
-
-const noted_record = "{run_header.trim()},note\nAnn,2026-06-22,4:00,0:00,0:00,0:00,0:00,"
-
-test "a record may end in a quoted note, with no line break" with scenarios {
-  with_example(() => {
-    var books = ann_alone(noted_record + `"by hand, June"`)
-    books.pay("07-20", ["Ann,2026-07-20,10:00,0:00,0:00,0:00,0:00"])
-    books.pay("08-17", [])
-  })
-}
-
-test "a record may be a quoted header, with no line break" with scenarios {
-  with_example(() => {
-    var books = ann_alone(`"worker","through","overtime","back_pay","deduct","refund","paid_ahead"`)
-    books.pay("06-22", ["Ann,2026-06-22,4:00,0:00,0:00,0:00,0:00"])
-    books.pay("07-20", ["Ann,2026-07-20,10:00,0:00,0:00,0:00,0:00"])
-  })
-}
-
-test "other text after a closing quote is refused" with scenarios {
-  books = ann_alone(noted_record + `"by hand" June` + each("", run_header))
-  with_example(() => {
-    expect books.run("07-20", "--paid paid --payroll") == CommandResult {
-      exit_code: 1,
-      stderr: "hours-bank: paid: there's text after a cell's closing quote, on line 2 "
-        + "(a quote inside a quoted cell has to be doubled)\n",
-    }
-  })
-}
-
-fn Books.pay_without_last_break(edit self, through: Str, rows: [Str]) {
-  @pay(through, rows)
-  @paid.truncate(@paid.size - 1)
-}
-
-test "each run may be appended without its last line break" with scenarios {
-  with_example(() => {
-    var books = ann_alone(run_header.trim())
-    if each(false, true) { books.pay_without_last_break("05-11", []) }
-    books.pay_without_last_break("05-18", [])
-    books.pay_without_last_break("06-22", ["Ann,2026-06-22,4:00,0:00,0:00,0:00,0:00"])
-    books.pay_without_last_break("07-20", ["Ann,2026-07-20,10:00,0:00,0:00,0:00,0:00"])
-    books.pay_without_last_break("08-17", [])
-    books.pay_without_last_break("09-14", [])
-    books.pay("10-12", [])
-  })
-}
-
-fn hidden_row(file: Str, line: Int) -> CommandResult {
-  CommandResult {
-    exit_code: 1,
-    stderr: "hours-bank: {file}: a cell has both a line break and a date, "
-      + "so a stray quote may be hiding a row, on line {line}\n",
-  }
-}
-
-// Ann works 9:00 extra in three weeks, with a note on each.
-fn with_notes(notes: [Str; 3], is_note_last: Bool = true) -> Books {
-  weeks = ["2026-06-01,44,employer", "2026-06-08,43,employer", "2026-06-15,42,employer"]
-  var books = Books { contracts: "Ann,2026-06-01,,40\n", timesheet: "" }
-  books.timesheet_header = if is_note_last {
-    "worker,week,worked,asked_by,note"
-  } else {
-    "worker,note,week,worked,asked_by"
-  }
-
-  for at, note in notes {
-    books.timesheet += if is_note_last {
-      "Ann,{weeks[at]},{note}\n"
-    } else {
-      "Ann,{note},{weeks[at]}\n"
-    }
-  }
-
-  books
-}
-
-test "stray quotes in the timesheet are refused, whatever --through is" with scenarios {
-  (second, third) = each((`"`, `"`), (`"gala`, `dinner"`))
-  books = with_notes(["wedding", second, third], is_note_last: each(true, false))
-  through = each("06-22", "06-01")
-  with_example(() => { expect books.run(through, "") == hidden_row("timesheet", 3) })
-}
-
-test "ditto marks in the contracts are refused" with scenarios {
-  books = Books {
-    contracts_header: "worker,first_week,last_week,weekly_hours,note",
-    contracts: "Ann,2026-06-01,2026-06-08,40,\"\nAnn,2026-06-15,,40,\"\n",
-    timesheet: "Ann,2026-06-01,30,worker\n",
-  }
-
-  with_example(() => { expect books.run("07-20", "") == hidden_row("contracts", 2) })
-}
-
-test "ditto marks in the record are refused" with scenarios {
-  books = Books {
-    contracts: "Ann,2026-06-01,,40\nBo,2026-06-01,,40\n",
-    timesheet: "Ann,2026-06-01,54,employer\nBo,2026-06-01,53,employer\n",
-    paid: """
-      {run_header.trim()},note
-      Ann,2026-06-22,4:00,0:00,0:00,0:00,0:00,"
-      Bo,2026-06-22,3:00,0:00,0:00,0:00,0:00,"
-
-      """,
-  }
-
-  options = each("--paid paid", "--paid paid --payroll")
-  with_example(() => { expect books.run("07-20", options) == hidden_row("paid", 2) })
-}
-
-test "a note may have several lines, a quote or a date" with scenarios {
-  books = with_notes(["\"wedding,\nlate finish\"", `""""`, `"moved from 2026-06-08, by phone"`])
-  with_example(() => {
-    expect rows_of(books.run("06-22", "")) == ["Ann 9:00 - - 1:00 4:00 2026-06-29"]
   })
 }
 

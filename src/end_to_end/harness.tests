@@ -53,6 +53,16 @@ pub fn Books.pay(edit self, through: Str, rows: [Text], options: Str = "") {
   @record += answer.stdout
 }
 
+pub type Ascii = u8 where it < 128
+
+// The file with one byte replaced, or cut off there if there's no new byte.
+pub fn damaged(file: Str, position: Size, new_byte: Ascii?) -> Text {
+  var bytes = copy file.bytes
+  at = position % bytes.size
+  if new_byte is some(byte) { bytes[at] = byte } else { bytes.truncate(at) }
+  bytes.utf8_lossy()
+}
+
 // The rows under the heading, with one space between their cells.
 pub fn rows_of(answer: CommandResult) -> List<Text> {
   expect answer.exit_code == 0 and answer.stderr == ""
