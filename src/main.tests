@@ -1,6 +1,6 @@
 // Runs the command on the example, and with the mistakes that each exit code stands for. The other
 // tests of the whole command are in end_to_end/, by topic.
-import server/scenarios { CommandResult, run_command }
+import server/scenarios { CommandResult, run_command, write_file }
 import ./end_to_end/harness { Ascii, Books, csv_text, damaged, refused }
 import ./files { timesheet_header }
 
@@ -81,6 +81,22 @@ test "a mistake in the contracts or the weeks is named with its worker" {
   expect books.run("2026-11-30") == refused(1, message)
 }
 
+test "the timesheet's mistakes come first, then an unreadable record, then one that's too early" {
+  var books = Books(["Ann,2026-06-01,,40"], ["Ann,2026-06-01,54,employer"])
+  books.record += "Zed,2026-05-25,1:00,0:00,0:00,0:00,0:00\n"
+  too_early = "record: the record begins on 2026-05-25, and the timesheet has no row that early. "
+    + "Old rows must stay in the timesheet"
+  expect books.run("2026-06-22", "--paid record --payroll") == refused(1, too_early)
+
+  books.record += "Ann,2026-06-08,1.5,0:00,0:00,0:00,0:00\n"
+  expect books.run("2026-06-22", "--paid record --payroll")
+    == refused(1, "record: overtime: must be hours, such as 40 or 38:30, on line 3")
+
+  books.timesheet += "Ann,2026-06-01,54,employer\n"
+  expect books.run("2026-06-22", "--paid record --payroll")
+    == refused(1, "Ann, week of 2026-06-01: that week is already entered")
+}
+
 test "a damaged file gives a report or a refusal" (
   is_contracts: Bool,
   position: u16,
@@ -103,6 +119,18 @@ test "a missing file or a bad option exits with 2" {
 
   tuesday = books.run("2026-12-01")
   expect tuesday.exit_code == 2 and tuesday.stderr.contains("must be the date of a Monday")
+}
+
+test "a file that isn't UTF-8 is named, and exits with 2" {
+  books = example()
+  (file, text) =
+    each(("contracts", books.contracts), ("timesheet", books.timesheet), ("record", books.record))
+
+  books.on_machine(() => {
+    write_file(file, concat([text, "Jos", [0xe9], "\n"]))  // This is José in Latin-1.
+    expect run_command(books.arguments("2026-11-30", "--paid record --payroll"))
+      == refused(2, "\"{file}\": it isn't UTF-8 text")
+  })
 }
 
 test "options that don't go together, or a missing record, exit with 2" {

@@ -179,6 +179,12 @@ test "any number of runs may share a line, however wide the record is" {
   check_appends(typed, [first, (:nothing, []), (:nothing, []), (:nothing, []), (:nothing, [0])])
 }
 
+test "a run that shares a line still reads back once a spreadsheet has saved the record" {
+  style = each(Style.all)
+  saved = "{anns_line}{header}".split_text(",").map(cell => style.write(cell)).join(",")
+  expect parse("{header}\n{saved}\n{anns_line}\n") == [anns_row(), anns_row()]
+}
+
 test "a record has to begin with a header" {
   text = each("", "\n", anns_line, "{anns_line}\n{header}", "worker,through", "{header},refund")
   expect File.record.refusal(text) == "expected the header {header}, on line 1"
