@@ -1,31 +1,12 @@
-// Reads the command's two CSV files.
+// Reads the contracts and the timesheet. record.stet reads the third file, the record of pay runs.
 import csv
-import unicode
 import ./hours { Hours }
 import ./hours_bank/contracts { Contract }
 import ./hours_bank/hotel { StaffContract, WorkedWeek }
 import ./hours_bank/terms { Party }
 import ./hours_bank/week { Week, minutes_in_a_week }
-import ./names
+import ./names { Name }
 import ./stray_quotes
-
-pub type Name { pub readonly trimmed: Text }
-  // A name is never blank: it isn't empty, and isn't just spaces of any kind.
-  claim not unicode.trim(@trimmed).is_empty()
-
-pub Name is Shown {
-  fn text(self) -> Text { @trimmed }
-}
-
-pub Name is FromText {
-  misfit = "can't be blank"
-
-  // `trim_cells` leaves a no-break space, which would make a second worker who looks the same.
-  fn read(text: Str) -> Name? {
-    trimmed = unicode.trim(text)
-    if trimmed.is_empty() { none } else { Name { trimmed } }
-  }
-}
 
 type WeekHours = Hours
   where it.minutes <= minutes_in_a_week, "can't be more than a week's 168 hours"

@@ -10,6 +10,7 @@ import ./hours_bank/payroll { PayRow }
 import ./hours_bank/terms { Limits }
 import ./hours_bank/week { Week }
 import ./input
+import ./lost_rows
 import ./names
 import ./record
 import ./report
@@ -113,7 +114,7 @@ fn make_report(options: Options) -> Text {
   file = options.paid else return report.balances(accounts, none)
   paid = read_file(file, record.parse)
   {
-    record.check_within_timesheet(paid, timesheet)
+    lost_rows.check(paid, timesheet)
     if options.payroll {
       record.format(payroll.next_run(contracts, accounts, paid, options.through))
     } else {

@@ -1,6 +1,25 @@
-// Tells which names look alike. The library takes names as exact keys, so it would make two workers
-// of them, and the first would leave when the second's contract began.
+// Reads a worker's name from any of the files, and tells which names look alike. The library takes
+// names as exact keys, so it would make two workers of look-alikes, and the first would leave when
+// the second's contract began.
 import unicode
+
+pub type Name { pub readonly trimmed: Text }
+  // A name is never blank: it isn't empty, and isn't just spaces of any kind.
+  claim not unicode.trim(@trimmed).is_empty()
+
+pub Name is Shown {
+  fn text(self) -> Text { @trimmed }
+}
+
+pub Name is FromText {
+  misfit = "can't be blank"
+
+  // `trim_cells` leaves a no-break space, which would make a second worker who looks the same.
+  fn read(text: Str) -> Name? {
+    trimmed = unicode.trim(text)
+    if trimmed.is_empty() { none } else { Name { trimmed } }
+  }
+}
 
 // Two different names look alike if they have the same key. Invisible characters go first, since
 // one may stand between two spaces, or between a letter and its accent.

@@ -2,10 +2,9 @@
 // since each run brings a header of its own, and the record may have begun with other columns.
 import csv
 import ./hours { Hours }
-import ./hours_bank/hotel { WorkedWeek }
 import ./hours_bank/payroll { PayRow }
 import ./hours_bank/week { Week }
-import ./input { Name }
+import ./names { Name }
 import ./stray_quotes
 
 const columns: List<Text> = [
@@ -145,24 +144,4 @@ fn Row.decode(self) -> PayRow {
 fn Row.read<T: FromText>(self, column: Text) -> T {
   at = @header.find(column) else panic("a header has every column")
   T.read(@cells[at]) else fail Unreadable.bad_cell(@line, column, T.misfit)
-}
-
-pub data BeginsTooEarly { earliest: Week }
-
-pub BeginsTooEarly is Shown {
-  fn text(self) -> Text {
-    "the record begins on {@earliest}, and the timesheet has no row that early. "
-      + "Old rows must stay in the timesheet"
-  }
-}
-
-// A run goes by totals, so what was paid for weeks that the timesheet has lost would be set against
-// later hours.
-pub fn check_within_timesheet(paid: [PayRow], timesheet: [WorkedWeek]) {
-  claim succeeds == every row in paid {
-    any worked in timesheet { worked.week <= row.through }
-  }
-
-  earliest = paid.min_by(row => row.through)?.through else return
-  if timesheet.all(worked => worked.week > earliest) { fail BeginsTooEarly { earliest } }
 }

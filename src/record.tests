@@ -2,6 +2,7 @@ import random
 import ./files { File, contracts_header, record_header }
 import ./hours_bank/helpers { week }
 import ./hours_bank/terms { Minutes }
+import ./input
 
 const header = record_header
 const anns_line = "Ann,2026-06-01,1:00,0:02,0:03,0:04,0:05"
