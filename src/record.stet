@@ -5,13 +5,8 @@ import ./hours { Hours }
 import ./hours_bank/payroll { PayRow }
 import ./hours_bank/week { Week }
 import ./names { Name }
-import ./stray_quotes
-
-const columns: List<Text> = [
-  "worker", "through", "overtime", "back_pay", "deduct", "refund", "paid_ahead",
-]
-
-const header_line = columns.join(",")
+import ./record_header { columns, header_line, is_header }
+import ./record_rows { Row }
 
 pub fn format(run: [PayRow]) -> Text {
   var out = csv.Writer.for_programs(',', line_ending: :lf)
@@ -37,111 +32,42 @@ pub Unreadable is Shown {
 
 // Each header holds for the rows below it.
 pub fn parse(text: Str) -> List<PayRow> {
-  var header = List<Text>(), rows = List<PayRow>(), first_width = 0
-  for_each_row(text, (typed, line) => {
-    stray_quotes.check_row(typed, line)
-    cells = typed.map(cell => Text(cell.trim()))
-    joined = before_appended_headers(cells, header)
-    own = joined else cells
-    if header.is_empty() { first_width = own.size }
+  var reader = record_rows.Reader.new(text)
+  first = reader.next(width: none) else fail Unreadable.no_header(1)
+  if not is_header(first.cells) { fail Unreadable.no_header(first.line) }
 
+  var header = first.cells, rows = List<PayRow>()
+  while reader.next(header.size) is some(row) {
     // A wider header may be a broken row with a run appended, and skipping that would pay it again.
-    if is_header(own) and own.size <= first_width {
-      header = own
-    } else if header.is_empty() {
-      fail Unreadable.no_header(line)
-    } else if own.size != header.size {
-      fail csv.ParseError { line, kind: :wrong_cell_count }
-    } else if own.any(cell => not cell.is_empty()) {
-      rows.push(Row { header, cells: own, line }.decode())
+    if is_header(row.cells) and row.cells.size <= first.cells.size {
+      header = row.cells
+    } else if decode(row, header) is some(pay_row) {
+      rows.push(pay_row)
     }
+  }
 
-    if joined is not none { header = columns }
-  })
-
-  if header.is_empty() { fail Unreadable.no_header(1) }
   rows
 }
 
-// Passes each row's cells, and the line on which it begins.
-fn for_each_row<E>(text: Str, handle: fn([Text], Size) fails E) {
-  var lines_above = 0
-  for part in split_where_appended_to_quote(text) {
-    var reader = csv.reader(part, ',')
-    loop {
-      has_row = reader.next() catch e { fail csv.ParseError { ..e, line: lines_above + e.line } }
-      if not has_row { break }
-      handle(reader.row, lines_above + reader.line)
-    }
-
-    lines_above += part.count("\n")
-  }
-}
-
-// If the record ended in a quoted cell with no line break, the next run's header comes straight
-// after the closing quote. That isn't CSV, but the text on each side of it is.
-fn split_where_appended_to_quote(text: Str) -> List<Str> {
-  var parts = List<Str>(), start = 0, is_in_quotes = false
-  for at, byte in text.bytes {
-    if byte != '"' { continue }
-    is_in_quotes = not is_in_quotes
-    if not is_in_quotes and text[at + 1..].starts_with(header_line) {
-      parts.push(text[start..at + 1])
-      start = at + 1
-    }
+// Returns none for a row of empty cells, which a spreadsheet may leave.
+fn decode(row: Row, header: [Text]) -> PayRow? {
+  if row.cells.size != header.size {
+    fail csv.ParseError { line: row.line, kind: :wrong_cell_count }
   }
 
-  parts.push(text[start..])
-  parts
-}
-
-fn is_header(cells: [Text]) -> Bool {
-  columns.all(column => cells.count(cell => cell == column) == 1)
-}
-
-// If the record ended in an unquoted cell with no line break, the next run's header goes on from
-// that cell, and if that run has no rows, so may the next one's. This returns such a line's cells
-// as they were before any of that.
-fn before_appended_headers(cells: [Text], header: [Text]) -> List<Text>? {
-  // The shortest reading goes first, since several headers can be as wide as a row.
-  for joint in find_joints(cells).reversed() {
-    own = cells[..joint] + [Text(cells[joint].trim_suffix(columns[0]).trim())]
-    if own.size == header.size or is_header(own) { return own }
-  }
-
-  none
-}
-
-// A line may end in several runs' headers. Returns the cell in which each begins, the last first.
-fn find_joints(cells: [Text]) -> List<Size> {
-  var joints = List<Size>(), end = cells.size - 1, last: Str = cells[end]
-  commas = columns.size - 1
-  while Size.of(end - commas) is some(joint) {
-    if last != columns[commas] or cells[joint + 1..end] != columns[1..commas] { break }
-    before = cells[joint].strip_suffix(columns[0]) else break
-    joints.push(joint)
-    last = before.trim()
-    end = joint
-  }
-
-  joints
-}
-
-type Row { header: [Text], cells: [Text], line: Size }
-
-fn Row.decode(self) -> PayRow {
+  if row.cells.all(cell => cell.is_empty()) { return none }
   PayRow {
-    worker: @read<Name>("worker").trimmed,
-    through: @read<Week>("through"),
-    overtime: @read<Hours>("overtime").minutes,
-    back_pay: @read<Hours>("back_pay").minutes,
-    deduct: @read<Hours>("deduct").minutes,
-    refund: @read<Hours>("refund").minutes,
-    paid_ahead: @read<Hours>("paid_ahead").minutes,
+    worker: read_cell<Name>(row, header, "worker").trimmed,
+    through: read_cell<Week>(row, header, "through"),
+    overtime: read_cell<Hours>(row, header, "overtime").minutes,
+    back_pay: read_cell<Hours>(row, header, "back_pay").minutes,
+    deduct: read_cell<Hours>(row, header, "deduct").minutes,
+    refund: read_cell<Hours>(row, header, "refund").minutes,
+    paid_ahead: read_cell<Hours>(row, header, "paid_ahead").minutes,
   }
 }
 
-fn Row.read<T: FromText>(self, column: Text) -> T {
-  at = @header.find(column) else panic("a header has every column")
-  T.read(@cells[at]) else fail Unreadable.bad_cell(@line, column, T.misfit)
+fn read_cell<T: FromText>(row: Row, header: [Text], column: Text) -> T {
+  at = header.find(column) else panic("a header has every column")
+  T.read(row.cells[at]) else fail Unreadable.bad_cell(row.line, column, T.misfit)
 }
