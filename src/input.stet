@@ -37,13 +37,7 @@ pub LookAlikes is Shown {
 }
 
 pub fn parse_contracts(text: Str) -> List<StaffContract> {
-  claim if succeeds {
-    every one in result {
-      every other in result {
-        one.worker == other.worker or names.key(one.worker) != names.key(other.worker)
-      }
-    }
-  }
+  claim if succeeds { names.none_look_alike(result.map(row => row.worker)) }
 
   rows = decode<ContractRow>(text)
   workers = rows.map(row => row.worker.trimmed)

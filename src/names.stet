@@ -28,6 +28,13 @@ pub fn key(name: Str) -> Text {
   unicode.name_key(unicode.words(visible).join(" "))
 }
 
+// Any two of these names are either the same, or don't look alike.
+pub spec fn none_look_alike(names: [Text]) -> Bool {
+  every one in names {
+    every other in names { one == other or key(one) != key(other) }
+  }
+}
+
 // Finds the first name that looks like an earlier one. Returns the position at which that earlier
 // one first appears, and then its own.
 pub fn find_look_alikes(names: [Text]) -> (Size, Size)? {
