@@ -67,53 +67,15 @@ pub fn settle(
   var accounts = open_accounts(contracts, limits)
   var rows = timesheet.filter(row => row.week <= through)
   rows.sort_by_int(row => row.week.number)
-  prove every row in rows {
-    is_under(row, contracts_of(contracts, row.worker)) == fits(row, accounts)
-  } by {
-    if accounts.get(row.worker) is some(account) {
-      permutation_has_same_items(account.employment.in_order, contracts_of(contracts, row.worker))
-    }
-  }
-
   enter_rows(edit accounts, rows)
 
-  prove every worker, account in accounts { has_only(account, worker, timesheet) }
+  // The claims speak of the contracts and the timesheet, and `enter_rows` just of the sorted rows.
   prove every worker, account in accounts {
     is_opened_from(account, contracts_of(contracts, worker), limits)
+      and has_only(account, worker, timesheet)
   }
 
-  prove every _, account in accounts {
-    account.weeks.size == 0 or account.coming_week.number <= through.number + 1
-  }
-
-  prove every row in timesheet {
-    if row.week <= through { is_entered(row, accounts) }
-  }
-
-  prove every row in contracts {
-    accounts.get(row.worker) is some(account)
-      and account.employment.in_order[0].first_week <= row.contract.first_week
-  } by {
-    prove contracts_of(contracts, row.worker).has(row.contract)
-    if accounts.get(row.worker) is some(account) {
-      permutation_has_same_items(account.employment.in_order, contracts_of(contracts, row.worker))
-    }
-  }
-
-  accounts.retain((_, account) => account.employment.first_week() <= through.plus(1))
-  prove every row in timesheet {
-    if row.week <= through { is_entered(row, accounts) }
-  }
-
-  for _, edit account in accounts {
-    invariant every worker, other in accounts { has_only(other, worker, timesheet) }
-    invariant every row in timesheet {
-      if row.week <= through { is_entered(row, accounts) }
-    }
-
-    account.settle_through(through)
-  }
-
+  bring_up_to_date(edit accounts, through)
   accounts
 }
 
@@ -126,6 +88,30 @@ fn open_accounts(contracts: [StaffContract], limits: Limits) -> Map<Text, Accoun
   claim if succeeds {
     every worker, account in result {
       is_opened_from(account, contracts_of(contracts, worker), limits) and account.weeks.size == 0
+    }
+  }
+
+  // A row fits the accounts just if it fits the contracts, although an account sorts its own.
+  claim if succeeds {
+    every row: WorkedWeek {
+      fits(row, result) == is_under(row, contracts_of(contracts, row.worker))
+    }
+  } by {
+    if result.get(row.worker) is some(account) {
+      permutation_has_same_items(account.employment.in_order, contracts_of(contracts, row.worker))
+    }
+  }
+
+  // An account begins no later than any of its worker's contracts.
+  claim if succeeds {
+    every row in contracts {
+      result.get(row.worker) is some(account)
+        and account.employment.in_order[0].first_week <= row.contract.first_week
+    }
+  } by {
+    prove contracts_of(contracts, row.worker).has(row.contract)
+    if result.get(row.worker) is some(account) {
+      permutation_has_same_items(account.employment.in_order, contracts_of(contracts, row.worker))
     }
   }
 
@@ -168,6 +154,30 @@ fn enter_rows(edit accounts: Map<Text, Account>, rows: [WorkedWeek]) fails Probl
       fail :refused_week(row.worker, row.week, reason)
     }
   }
+}
+
+// Drops those who won't have begun by the coming week, and lets time pass for the rest.
+fn bring_up_to_date(edit accounts: Map<Text, Account>, through: Week) {
+  claim every worker, before in old accounts {
+    accounts.has(worker) == (before.employment.in_order[0].first_week.number <= through.number + 1)
+  }
+
+  claim every worker, account in accounts {
+    (old accounts).get(worker) is some(before) and has_waited(account, before, through)
+  }
+
+  accounts.retain((_, account) => account.employment.first_week() <= through.plus(1))
+  for _, edit account in accounts { account.settle_through(through) }
+}
+
+// The account is as it was `before`, except that the weeks up to this one have passed.
+spec fn has_waited(account: Account, before: Account, through: Week) -> Bool {
+  identical(account.employment, before.employment)
+    and account.bank.actual.limits == before.bank.actual.limits
+    and account.coming_week.number == max(before.coming_week.number, through.number + 1)
+    and every number: Int {
+      account.difference_in(number) == before.difference_in(number)
+    }
 }
 
 // All of the worker's contracts ended before this week.
