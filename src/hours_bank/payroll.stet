@@ -81,9 +81,10 @@ pub fn next_run(
     fail :already_run(row.worker, row.through)
   }
 
-  last_run = record.map(row => row.through).max()
+  last_run = latest_date(record)
   var run = List<PayRow>()
   for worker, history in histories {
+    // The last three claims above, for the workers who are done. Nobody else has a row yet.
     invariant every row in run {
       row.through == through and histories.has(row.worker) and not _rest.has(row.worker)
     }
@@ -100,21 +101,30 @@ pub fn next_run(
     // Someone who hasn't begun has no account, but may have been paid before that was corrected.
     entries: [Entry] = if accounts.get(worker) is some(account) { account.entries } else { [] }
     row = next_row(worker, entries, history, last_run, through)
-    prove history == rows_of(record, worker)
-    prove every one in history {
-      every other in history { one.through != other.through or one == other }
-    }
 
-    proof filter_same(
-      entries,
-      entry => any earlier in record { entry.week <= earlier.through },
-      entry => last_run is some(last) and entry.week <= last,
-    )
-    prove rows_of(run, worker).size == 0
+    // The row is the worker's only one in the run, and comes from all of theirs in the record.
+    prove rows_of(run, worker).size == 0 and history == rows_of(record, worker)
     if row.is_news(history) { run.push(row) }
   }
 
   run
+}
+
+// The week through which the last run went, if the record has any rows.
+fn latest_date(record: [PayRow]) -> Week? {
+  // That one date picks out the same entries as all the rows do, which is how `is_due` words it.
+  claim every entries: [Entry] {
+    entries.filter(entry => any row in record { entry.week <= row.through })
+      == entries.filter(entry => result is some(last) and entry.week <= last)
+  } by {
+    filter_same(
+      entries,
+      entry => any row in record { entry.week <= row.through },
+      entry => result is some(last) and entry.week <= last,
+    )
+  }
+
+  record.map(row => row.through).max()
 }
 
 fn next_row(
@@ -150,9 +160,7 @@ fn next_row(
 }
 
 fn PayRow.is_news(self, history: [PayRow]) -> Bool {
-  claim if every one in history {
-    every other in history { one.through != other.through or one == other }
-  } {
+  claim if has_one_row_a_date(history) {
     result
       == (@overtime + @back_pay + @deduct + @refund > 0
         or not last_shows_ahead(history, @paid_ahead))
@@ -204,6 +212,10 @@ fn split_by_worker(contracts: [StaffContract], record: [PayRow]) -> Map<Text, Li
     every worker, history in result {
       is_hired(worker, contracts) and history == rows_of(record, worker)
     }
+  }
+
+  claim if succeeds {
+    every _, history in result { has_one_row_a_date(history) }
   }
 
   var histories = Map<Text, List<PayRow>>()
@@ -281,6 +293,13 @@ internal spec fn has_no_repeat(rows: [PayRow]) -> Bool {
     every i in 0..j {
       rows[i].worker != rows[j].worker or rows[i].through != rows[j].through
     }
+  }
+}
+
+// So one of a worker's rows is their latest.
+spec fn has_one_row_a_date(history: [PayRow]) -> Bool {
+  every one in history {
+    every other in history { one.through != other.through or one == other }
   }
 }
 
