@@ -38,56 +38,59 @@ internal fn may_ask_is_exact(take account: Account, worked: WeekMinutes) -> Proo
 
 // Two colleagues have the same contracts and work the same weeks, except that the employer never
 // cuts the second one's short. In no week does the first one's account deduct more.
-pub proof fn cuts_never_cost_pay_in_an_account(cut: Account, spared: Account) {
-  require identical(cut.employment, spared.employment) and cut.coming_week == spared.coming_week
-  require cut.bank.actual.limits == spared.bank.actual.limits
+pub proof fn cuts_never_cost_pay_in_an_account(cut: Account, never_cut: Account) {
+  require identical(cut.employment, never_cut.employment)
+    and cut.coming_week == never_cut.coming_week
+  require cut.bank.actual.limits == never_cut.bank.actual.limits
   require every number: Int {
-    is_without_cut(spared.difference_in(number), cut.difference_in(number))
+    is_without_cut(never_cut.difference_in(number), cut.difference_in(number))
   }
 
-  claim every at, entry in cut.weeks { entry.outcome.deducted <= spared.weeks[at].outcome.deducted }
+  claim every at, entry in cut.weeks {
+    entry.outcome.deducted <= never_cut.weeks[at].outcome.deducted
+  }
 
-  runs_keep_step(cut.weeks, spared.weeks, cut.employment, cut.bank.actual.limits)
+  runs_keep_step(cut.weeks, never_cut.weeks, cut.employment, cut.bank.actual.limits)
 }
 
-spec fn is_without_cut(spared: Difference, cut: Difference) -> Bool {
-  if cut is :shortfall(_, :employer) { spared is :even } else { spared == cut }
+spec fn is_without_cut(never_cut: Difference, cut: Difference) -> Bool {
+  if cut is :shortfall(_, :employer) { never_cut is :even } else { never_cut == cut }
 }
 
 // All of the second bank's counts are the first one's uncut count.
-spec fn are_in_step(cut: Bank, spared: Bank) -> Bool {
-  identical(cut.uncut, spared.uncut)
-    and spared.actual.limits == spared.uncut.limits
-    and spared.uncut.employer_shortfall.total == 0
-    and spared.actual.worker_shortfall == spared.uncut.worker_shortfall
-    and spared.actual.banked.is_like(spared.uncut.banked)
-    and spared.actual.employer_shortfall.total == 0
-    and spared.recount.cover.is_like(spared.actual.banked)
+spec fn are_in_step(cut: Bank, never_cut: Bank) -> Bool {
+  identical(cut.uncut, never_cut.uncut)
+    and never_cut.actual.limits == never_cut.uncut.limits
+    and never_cut.uncut.employer_shortfall.total == 0
+    and never_cut.actual.worker_shortfall == never_cut.uncut.worker_shortfall
+    and never_cut.actual.banked.is_like(never_cut.uncut.banked)
+    and never_cut.actual.employer_shortfall.total == 0
+    and never_cut.recount.cover.is_like(never_cut.actual.banked)
 }
 
-proof fn runs_keep_step(cut: [Entry], spared: [Entry], employment: Employment, limits: Limits) {
-  require cut.size == spared.size
+proof fn runs_keep_step(cut: [Entry], never_cut: [Entry], employment: Employment, limits: Limits) {
+  require cut.size == never_cut.size
   require every at, entry in cut {
-    entry.week == spared[at].week and is_without_cut(spared[at].difference, entry.difference)
+    entry.week == never_cut[at].week and is_without_cut(never_cut[at].difference, entry.difference)
   }
 
   require bank_after(cut, employment, limits) is not none
-    and bank_after(spared, employment, limits) is not none
+    and bank_after(never_cut, employment, limits) is not none
   claim bank_after(cut, employment, limits) is some(one)
-    and bank_after(spared, employment, limits) is some(other)
+    and bank_after(never_cut, employment, limits) is some(other)
     and are_in_step(one, other)
-  claim every at, entry in cut { entry.outcome.deducted <= spared[at].outcome.deducted }
+  claim every at, entry in cut { entry.outcome.deducted <= never_cut[at].outcome.deducted }
 
   if cut.size > 0 {
     last = cut.size - 1
-    runs_keep_step(cut[..last], spared[..last], employment, limits)
+    runs_keep_step(cut[..last], never_cut[..last], employment, limits)
     if bank_after(cut[..last], employment, limits) is some(one)
-        and bank_after(spared[..last], employment, limits) is some(other) {
+        and bank_after(never_cut[..last], employment, limits) is some(other) {
       week_keeps_step(
         one,
         other,
         cut[last].difference,
-        spared[last].difference,
+        never_cut[last].difference,
         employment.breaks_after(cut[last].week.number),
       )
     }
@@ -96,35 +99,38 @@ proof fn runs_keep_step(cut: [Entry], spared: [Entry], employment: Employment, l
 
 proof fn week_keeps_step(
   cut: Bank,
-  spared: Bank,
+  never_cut: Bank,
   worked: Difference,
   uncut: Difference,
   is_leaving: Bool,
 ) {
-  require are_in_step(cut, spared) and is_without_cut(uncut, worked)
+  require are_in_step(cut, never_cut) and is_without_cut(uncut, worked)
   claim if settled(cut, worked, is_leaving) is some(one)
-      and settled(spared, uncut, is_leaving) is some(other) {
+      and settled(never_cut, uncut, is_leaving) is some(other) {
     are_in_step(one.0, other.0) and one.1.deducted <= other.1.deducted
   }
 
   if settled(cut, worked, is_leaving) is some(one)
-      and settled(spared, uncut, is_leaving) is some(other) {
+      and settled(never_cut, uncut, is_leaving) is some(other) {
     prove identical(one.0.uncut, other.0.uncut)
     later = other.0
-    repaid = min(uncut.extra(), spared.actual.worker_shortfall)
-    added = min(uncut.extra() - repaid, spared.actual.limits.ceiling - spared.actual.banked.total)
+    repaid = min(uncut.extra(), never_cut.actual.worker_shortfall)
+    added =
+      min(uncut.extra() - repaid, never_cut.actual.limits.ceiling - never_cut.actual.banked.total)
     prove later.actual.employer_shortfall.total == 0
     prove later.uncut.employer_shortfall.total == 0
     prove later.actual.worker_shortfall == later.uncut.worker_shortfall
-    kept = if is_leaving { 0 } else { spared.actual.banked.kept(uncut.short(), added) }
-    prove spared.recount.cover.left_after(1) == spared.actual.banked.left_after(1)
+    kept = if is_leaving { 0 } else { never_cut.actual.banked.kept(uncut.short(), added) }
+    prove never_cut.recount.cover.left_after(1) == never_cut.actual.banked.left_after(1)
     prove later.uncut.banked.total == kept
     prove later.recount.cover.total == kept
     lots.stay_alike(
-      spared.actual.banked, later.actual.banked, spared.uncut.banked, later.uncut.banked, added,
+      never_cut.actual.banked, later.actual.banked, never_cut.uncut.banked, later.uncut.banked,
+      added,
     )
     lots.stay_alike(
-      spared.recount.cover, later.recount.cover, spared.actual.banked, later.actual.banked, added,
+      never_cut.recount.cover, later.recount.cover, never_cut.actual.banked, later.actual.banked,
+      added,
     )
     prove one.1.deducted <= other.1.deducted
   }

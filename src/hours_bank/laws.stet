@@ -11,17 +11,18 @@ internal data Step { difference: Difference, is_leaving: Bool }
 internal fn cuts_never_cost_pay(limits: Limits, history: [Step]) -> Bool {
   claim result
 
-  var cut = Bank.new(limits), spared = Bank.new(limits)
+  var cut = Bank.new(limits), never_cut = Bank.new(limits)
   for step in history {
-    invariant identical(cut.uncut, spared.uncut) and identical(spared.actual, spared.uncut)
-    invariant spared.actual.employer_shortfall.total == 0
-    invariant identical(spared.recount.cover, spared.actual.banked)
+    invariant identical(cut.uncut, never_cut.uncut) and identical(never_cut.actual, never_cut.uncut)
+    invariant never_cut.actual.employer_shortfall.total == 0
+    invariant identical(never_cut.recount.cover, never_cut.actual.banked)
 
     is_cut = step.difference is :shortfall(_, :employer)
     with_cuts = cut.settle_week(step.difference, step.is_leaving)
-    without_cuts = spared.settle_week(if is_cut { :even } else { step.difference }, step.is_leaving)
-    prove identical(cut.uncut, spared.uncut)
-    prove identical(spared.actual, spared.uncut) by { cases step.difference }
+    without_cuts =
+      never_cut.settle_week(if is_cut { :even } else { step.difference }, step.is_leaving)
+    prove identical(cut.uncut, never_cut.uncut)
+    prove identical(never_cut.actual, never_cut.uncut) by { cases step.difference }
     prove with_cuts.deducted <= without_cuts.deducted
     if with_cuts.deducted > without_cuts.deducted { return false }
   }
@@ -204,15 +205,15 @@ internal fn extra_hours_leave_the_forecast_true(take bank: Bank, weeks: [Differe
         and forecast.weeks_left - at < bank.actual.limits.pay_after_weeks)
 
     spec before = bank.actual.banked
-    paid = bank.settle_week(difference).paid_out
-    prove paid == before.due_within(1)
+    paid_out = bank.settle_week(difference).paid_out
+    prove paid_out == before.due_within(1)
     prove if at < forecast.weeks_left {
       bank.actual.banked.due_within(forecast.weeks_left - at - 1) == 0
         and bank.actual.banked.due_within(forecast.weeks_left - at) == forecast.minutes
     }
 
-    prove paid == if at == forecast.weeks_left { forecast.minutes } else { 0 }
-    if paid != (if at == forecast.weeks_left { forecast.minutes } else { 0 }) { return false }
+    prove paid_out == if at == forecast.weeks_left { forecast.minutes } else { 0 }
+    if paid_out != (if at == forecast.weeks_left { forecast.minutes } else { 0 }) { return false }
   }
 
   true

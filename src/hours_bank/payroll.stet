@@ -147,15 +147,15 @@ fn next_row(
   claim fits_in_a_row(entries)
 
   covered = entries.filter(entry => last_run is some(last) and entry.week <= last)
-  back_pay = excess(earned(covered), paid(history))
+  back_pay = excess(total_earned(covered), total_paid(history))
   PayRow {
     worker,
     through,
-    overtime: excess(earned(entries), paid(history)) - back_pay,
+    overtime: excess(total_earned(entries), total_paid(history)) - back_pay,
     back_pay,
-    deduct: excess(deducted(entries), taken(history)),
-    refund: excess(taken(history), deducted(entries)),
-    paid_ahead: excess(paid(history), earned(entries)),
+    deduct: excess(total_deducted(entries), total_taken(history)),
+    refund: excess(total_taken(history), total_deducted(entries)),
+    paid_ahead: excess(total_paid(history), total_earned(entries)),
   }
 }
 
@@ -194,7 +194,7 @@ pub fn paid_ahead(
 
     history = histories.get(worker) else panic("the accounts come from these contracts")
     so_far = history.filter(row => row.through < account.coming_week)
-    ahead[worker] = excess(paid(so_far), earned(account.entries))
+    ahead[worker] = excess(total_paid(so_far), total_earned(account.entries))
   }
 
   ahead
@@ -243,33 +243,35 @@ fn split_by_worker(contracts: [StaffContract], record: [PayRow]) -> Map<Text, Li
   }
 
   for worker, history in histories {
-    if taken(history) < 0 { fail :over_refunded(worker) }
-    if max(paid(history), taken(history)) > Minutes.largest() { fail :too_large(worker) }
+    if total_taken(history) < 0 { fail :over_refunded(worker) }
+    if max(total_paid(history), total_taken(history)) > Minutes.largest() {
+      fail :too_large(worker)
+    }
   }
 
   histories
 }
 
 // No record is long enough to overflow an i128.
-fn paid(history: [PayRow]) -> i128 {
+fn total_paid(history: [PayRow]) -> i128 {
   claim result == paid_in(history)
 
   history.sum(row => i128(row.overtime + row.back_pay))
 }
 
-fn taken(history: [PayRow]) -> i128 {
+fn total_taken(history: [PayRow]) -> i128 {
   claim result == taken_in(history)
 
   history.sum(row => i128(row.deduct - row.refund))
 }
 
-fn earned(entries: [Entry]) -> Minutes {
+fn total_earned(entries: [Entry]) -> Minutes {
   claim result == earned_in(entries)
 
   entries.sum(entry => entry.outcome.overtime())
 }
 
-fn deducted(entries: [Entry]) -> Minutes { entries.sum(entry => entry.outcome.deducted) }
+fn total_deducted(entries: [Entry]) -> Minutes { entries.sum(entry => entry.outcome.deducted) }
 
 fn excess(amount: i128, over: i128) -> Minutes { Minutes(max(amount - over, 0)) }
 

@@ -92,7 +92,8 @@ test "a run has to be later than every row" {
   expect run([row("cy", 3)], through: 2) fails :no_contract("cy")
 }
 
-// A run as the ticket words it, from the model's statements and the whole record.
+// A run as README.md's table of its columns gives it, from the model's statements and the whole
+// record.
 fn model_run(staff: Staff, record: [PayRow]) -> List<PayRow> {
   var workers = List<Text>(), rows = List<PayRow>()
   for held in staff.contracts() { workers.push_unique(held.worker) }
