@@ -9,6 +9,9 @@ import ./week { Week, WeekMinutes }
 
 // If the worker keeps to their contracts, nothing is paid before the week that the report gives,
 // and then just what it gives, whether that's for its age or because they leave.
+//
+// The bank's `forecast_comes_true` says less about this report, since it knows no dates, and its
+// worker never leaves.
 internal fn reported_payout_comes_true(take account: Account, through: Week) -> ProofOnly<Bool> {
   claim result
 
@@ -38,6 +41,9 @@ internal fn may_ask_is_exact(take account: Account, worked: WeekMinutes) -> Proo
 
 // Two colleagues have the same contracts and work the same weeks, except that the employer never
 // cuts the second one's short. In no week does the first one's account deduct more.
+//
+// The bank's `cuts_never_cost_pay` is told when the workers leave, and is about what a bank
+// returns. This starts from their contracts, and ends with what their statements show.
 pub proof fn cuts_never_cost_pay_in_an_account(cut: Account, never_cut: Account) {
   require identical(cut.employment, never_cut.employment)
     and cut.coming_week == never_cut.coming_week

@@ -1,4 +1,4 @@
-// Rules about many weeks at once. Nothing calls this code, which is here to be proved.
+// Rules about many weeks of a bank at once. Nothing calls this code, which is here to be proved.
 import ./bank { Bank }
 import ./ledger { Ledger }
 import ./lots
@@ -8,6 +8,9 @@ internal data Step { difference: Difference, is_leaving: Bool }
 
 // Two colleagues work the same weeks, except that the employer never cuts the second one's short.
 // In no week is more deducted from the first.
+//
+// `cuts_never_cost_pay_in_an_account` says this of accounts, but doesn't replace it. A bank takes
+// histories that no contracts can give, such as leaving in two weeks running.
 internal fn cuts_never_cost_pay(limits: Limits, history: [Step]) -> Bool {
   claim result
 
@@ -171,6 +174,9 @@ internal fn final_pay_credits_recent_hours(take bank: Bank, weeks: [Difference])
 
 // If the worker keeps to their contract, nothing is paid before the forecast says, and then just
 // what it says.
+//
+// `reported_payout_comes_true` says this of an account, but doesn't replace it. That's only about
+// the banks that accounts reach, and a forecast that leaving may have brought forward.
 internal fn forecast_comes_true(take bank: Bank) -> Bool {
   claim result
 
