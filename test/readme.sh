@@ -1,11 +1,18 @@
 #!/bin/sh
-# Runs README.md's recipe for payroll, as it's written there.
+# Runs README.md's first report and its recipe for payroll, as they're written there.
 set -eu
 
 project=$(cd "$(dirname "$0")/.." && pwd)
 mkdir example tmp
 cp "$project/example/contracts.csv" "$project/example/timesheet.csv" example/
 ln -s "$PROGRAM" tmp/main
+
+sed -n '/^    tmp\/main /,/^$/p' "$project/README.md" > first_report
+sed -n '/^    worker  banked/,/^$/s/^    //p' "$project/README.md" > shown
+test -s shown
+sh first_report > printed
+diff shown printed
+
 sed -n '/^    echo worker,through/,/^    }$/p' "$project/README.md" > recipe
 . ./recipe
 
