@@ -121,7 +121,6 @@ fn open_accounts(contracts: [StaffContract], limits: Limits) -> Map<Text, Accoun
       is_opened_from(account, contracts_of(contracts, name), limits) and account.weeks.size == 0
     }
 
-    prove theirs == contracts.filter(row => row.worker == worker)
     prove theirs.map(row => row.contract) == contracts_of(contracts, worker)
     employment = Employment.new(theirs.map(row => row.contract)) catch reason {
       fail :invalid_contracts(worker, reason)

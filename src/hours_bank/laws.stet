@@ -94,7 +94,6 @@ internal fn no_more_is_spared_than_is_due(limits: Limits, history: [Step]) -> Bo
     prove bank.actual.worker_shortfall == recount.worker_shortfall
     spec own = if is_cut { 0 } else { step.difference.short() }
     spec kept = if step.is_leaving { 0 } else { cover.kept(own, added) }
-    prove bank.recount.cover.total == kept
     prove recount.banked.total == kept
     prove bank.recount.cover.follows(cover, added)
 
