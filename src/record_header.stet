@@ -9,5 +9,6 @@ pub const header_line = columns.join(",")
 
 // A header that someone typed may have the columns in any order, and others beside them.
 pub fn is_header(cells: [Text]) -> Bool {
-  columns.all(column => cells.count(cell => cell == column) == 1)
+  // Nearly every header is a run's own, which is quicker to recognize.
+  cells == columns or columns.all(column => cells.count(cell => cell == column) == 1)
 }

@@ -72,7 +72,7 @@ fn find_joint_after_quote(text: Str) -> Size? {
 // have to make a whole row or a header, or else a row that was cut short would pass for one.
 fn before_joint(cells: [Text], width: Size?) -> List<Text>? {
   // The shortest reading goes first, since several headers can be as wide as a row.
-  for joint in find_joints(cells).reversed() {
+  for joint in reverse find_joints(cells) {
     before = cells[..joint] + [Text(cells[joint].trim_suffix(columns[0]).trim())]
     if before.size == width or is_header(before) { return before }
   }
